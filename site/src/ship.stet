@@ -16,7 +16,7 @@ pub const bumpers = Rect { left: -16_000, top: -11_000, right: 16_000, bottom: 1
 
 claim every part: Part { bumpers.contains(outline(part)) }
 
-// `at` is in the ship's steps, from the garage's top left corner. `velocity` is in steps per tick,
+// `at` is in the ship's steps, from the garage's top left corner. `velocity` is in steps a second,
 // along the ship's own axes.
 pub data Ship { pose: Pose = Pose {}, at: Point, velocity: Point = Point {} }
 
