@@ -3,12 +3,14 @@ import ./plane { Point, Rect }
 import ./pose { Pose }
 
 // The outline is three boxes, measured in the ship's own steps from its center.
+// The fin and the dome are far enough apart that a smaller ship never reaches both of their slots
+// in a bay.
 pub type Part = hull | dome | fin
 
 pub table outline(part: Part) -> Rect {
   :hull => Rect { left: -16_000, top: 2_000, right: 16_000, bottom: 11_000 }
-  :dome => Rect { left: 0, top: -4_000, right: 12_000, bottom: 2_000 }
-  :fin  => Rect { left: -16_000, top: -11_000, right: -9_000, bottom: 2_000 }
+  :dome => Rect { left: 1_000, top: -4_000, right: 13_000, bottom: 2_000 }
+  :fin  => Rect { left: -16_000, top: -11_000, right: -10_000, bottom: 2_000 }
 }
 
 // The bumpers surround the whole ship, and they are what meets a wall.
