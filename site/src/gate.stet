@@ -1,6 +1,6 @@
 // A gate is a pair of mouths set in walls. What goes into one comes out of the other, changed.
 import ./plane { Direction, Point, Rect, meter, opposite }
-import ./pose { Change, inverse }
+import ./pose { Change, Pose, inverse }
 import ./ship { Ship }
 
 // `at` is the middle of the opening, and `facing` points out of the wall. Lengths are in meters.
@@ -75,6 +75,11 @@ pub fn Gate.reversed(self) -> Gate {
     exit: @entry,
     is_back: not @is_back,
   }
+}
+
+// Whether a ship in this pose could get through, if it were lined up.
+pub fn Gate.admits(self, pose: Pose) -> Bool {
+  pose.after(@change) is not none and @entry.is_around(Ship.resting(pose, @entry.at).bounds())
 }
 
 // The ship as it is on the far side, or none if the gate won't resize it any further. The velocity
