@@ -1,0 +1,56 @@
+import ./plane { meter }
+import ./ship { Ship }
+import ./thrusters { Controls }
+import ./valet { flown_by_valet }
+import ./chart
+import ./flight
+
+test "each bay's route can really be flown, without a scrape" {
+  level = day_shift[each(0..day_shift.size)]
+  visit = flown_by_valet(level)
+  expect visit.is_parked() and visit.flight.scrapes == 0
+  expect visit.flight.gates_taken == level.bay.route
+}
+
+test "each ship arrives the wrong size, with its fin on the wrong side" {
+  bay = day_shift[each(0..day_shift.size)].bay
+  expect bay.pose.bulk != bay.arrival.bulk and bay.pose.is_mirrored != bay.arrival.is_mirrored
+}
+
+test "each bay is painted in the open, and each mouth is set in a wall" {
+  level = day_shift[each(0..day_shift.size)]
+  expect level.garage.is_open(level.bay.bounds())
+  for gate in level.garage.gates {
+    across = if gate.entry.facing.is_sideways() { Direction.down } else { Direction.right }
+    for offset in -gate.entry.width / 2..gate.entry.width / 2 {
+      a = gate.entry.at.plus(across.by(offset))
+      b = a.plus(across.by(1))
+      behind = plane.Rect.between(a.times(meter), b.minus(gate.entry.facing.by(1)).times(meter))
+      before = plane.Rect.between(a.times(meter), b.plus(gate.entry.facing.by(3)).times(meter))
+      expect not level.garage.is_open(behind) and level.garage.is_open(before)
+    }
+  }
+}
+
+type LevelNumber = Int where 0 <= it < 8
+type GateNumber = Int where 0 <= it < 10
+
+test "however it's flown, a ship never jumps a wall" (
+  number: LevelNumber,
+  gate_number: GateNumber,
+  moves: List<Controls>,
+) {
+  level = day_shift[number]
+  gate = level.garage.gates[gate_number % level.garage.gates.size]
+  start = chart.Spot.in_front_of(gate.entry, Pose { bulk: :small })
+  var trip = flight.Flight(level.garage, Ship.resting(start.pose, start.at))
+  for controls in moves {
+    for _ in 0..90 {
+      before = copy trip.ship
+      taken = trip.gates_taken.size
+      trip.tick(controls)
+      moved = trip.ship.center().minus(before.center())
+      expect trip.gates_taken.size > taken or moved.x.abs() + moved.y.abs() < meter / 2
+    }
+  }
+}
