@@ -1,7 +1,15 @@
+import ./pilot
 import ./views/stage { Stage }
 
+fn press(event: KeyEvent) {
+  if event.ctrl or event.meta or event.alt { return }
+  control = pilot.control_for(event.code) else return
+  event.prevent_default()
+  pilot.hold(event.code, control)
+}
+
 view Page() {
-  <main class="dark">
+  <main class="dark" on.keydown={press(event)} on.keyup={pilot.release(event.code)}>
     <h1>"An Unusual Parking Request"</h1>
     <Stage/>
   </main>

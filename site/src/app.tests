@@ -1,4 +1,5 @@
-import test_tabs { css, open_tab }
+import test_tabs { css, open_tab, wait }
+import ./helpers { drawn_as, hold, hold_until, park_in_first_garage, position, stop }
 
 with test_tabs
 
@@ -12,4 +13,60 @@ test "the first garage is drawn with its gates, its bay and the ship" {
   fin_slot = css(".stage .slots rect:nth-child(3)")
   expect ["x", "y", "width", "height"].map(name => tab.attribute(fin_slot, name) else "")
     == ["170", "316", "44", "72"]
+}
+
+test "the arrows and the letters both fly the ship" {
+  (key, x, y) = each(
+    ("up", 0, -1),
+    ("left", -1, 0),
+    ("down", 0, 1),
+    ("right", 1, 0),
+    ("w", 0, -1),
+    ("a", -1, 0),
+    ("s", 0, 1),
+    ("d", 1, 0),
+  )
+  tab = open_tab("/")
+  hold(tab, key, 700ms)
+  (at_x, at_y) = position(tab)
+  expect ((at_x - 24.0) / 2.0).round() == F64(x) and ((at_y - 12.0) / 2.0).round() == F64(y)
+}
+
+test "a ship in a gate shows at both mouths, and comes out with mirrored controls" {
+  tab = open_tab("/")
+  hold_until(tab, "right", () => position(tab).0 > 75.5)
+  expect drawn_as(tab, ".emerging").ends_with(" 360) rotate(0) scale(-2 2)")
+  hold_until(tab, "right", () => position(tab).1 == 36.0 and position(tab).0 < 65.0)
+  expect tab.count(css(".emerging")) == 0
+  expect drawn_as(tab, ".ship").ends_with("scale(-2 2)")
+
+  hold_until(tab, "left", () => position(tab).1 == 12.0)
+  expect drawn_as(tab, ".ship").ends_with("scale(2 2)")
+}
+
+test "letting go of one of two keys for the same thruster keeps it firing" {
+  tab = open_tab("/")
+  tab.key_down("right")
+  hold(tab, "d", 100ms)
+  wait(2s)
+  expect position(tab).0 > 35.0
+}
+
+test "a key that's held when the window loses the focus is let go" {
+  tab = open_tab("/")
+  tab.key_down("right")
+  wait(200ms)
+  tab.hide()
+  tab.show()
+  wait(3s)
+  expect position(tab).0 < 27.0
+}
+
+test "a parked ship stays where it is" {
+  tab = open_tab("/")
+  park_in_first_garage(tab)
+  expect tab.count(css(".stage.inside")) == 1
+  parked_at = position(tab)
+  hold(tab, "up", 1s)
+  expect position(tab) == parked_at
 }

@@ -1,20 +1,51 @@
 // The whole garage, with the ship in it.
 import ../game
-import ./drawing { placement }
+import ../pilot
+import ../rules/bay { Bay }
+import ../rules/pose { Bulk }
+import ./drawing { units }
+import ./flyer { Flyer }
 import ./gates { GateMouth }
 import ./paint { BayPaint }
-import ./saucer { Saucer }
 import ./scenery { Backdrop, Structure }
 
 pub view Stage() {
+  live bay = game.level.bay
   live ship = game.visit.flight.ship
   live pose = @ship.pose
 
-  <svg class="stage" viewBox="0 0 800 500" role="img" aria-label="The garage">
-    <Backdrop garage={game.level.garage}/>
-    <BayPaint bay={game.level.bay}/>
-    <Structure garage={game.level.garage}/>
-    for i, gate in game.level.garage.gates key i { <GateMouth gate={gate} pose={@pose}/> }
-    <g class="ship" transform={placement(@ship)}><Saucer/></g>
+  // The camera closes in for the last few meters.
+  live is_lining_up = @pose == @bay.pose and @bay.is_reached_by(@ship)
+  live zoom = if @is_lining_up { close_up(@pose.bulk) } else { 1.0 }
+  live pan = framing(@bay, @zoom)
+
+  <svg
+    class="stage"
+    class.inside={@bay.holds(@ship)}
+    viewBox="0 0 800 500"
+    role="img"
+    aria-label="The garage"
+  >
+    <g class="camera" style.transform="translate({@pan.0}px, {@pan.1}px) scale({@zoom})">
+      <Backdrop garage={game.level.garage}/>
+      <BayPaint bay={@bay}/>
+      <Structure garage={game.level.garage}/>
+      for i, gate in game.level.garage.gates key i { <GateMouth gate={gate} pose={@pose}/> }
+      <Flyer garage={game.level.garage} ship={@ship} controls={pilot.controls}/>
+    </g>
   </svg>
+}
+
+table close_up(bulk: Bulk) -> F64 {
+  :small  => 3.6
+  :medium => 2.4
+  :large  => 1.5
+}
+
+// Puts the bay as near the middle as it can be, without showing anything beyond the garage.
+fn framing(bay: Bay, zoom: F64) -> (F64, F64) {
+  center = bay.model().center()
+  x = (400.0 - units(center.x) * zoom).clamp(800.0 - 800.0 * zoom, 0.0)
+  y = (250.0 - units(center.y) * zoom).clamp(500.0 - 500.0 * zoom, 0.0)
+  (x, y)
 }

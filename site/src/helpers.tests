@@ -1,0 +1,43 @@
+// Helpers for the page tests, which fly the ship by its keys and watch where it's drawn.
+import test_tabs { BrowserTab, css, wait }
+
+pub fn hold(tab: BrowserTab, key: Str, time: Duration) {
+  tab.key_down(key)
+  wait(time)
+  tab.key_up(key)
+}
+
+pub fn stop(tab: BrowserTab) { hold(tab, "space", 600ms) }
+
+pub fn drawn_as(tab: BrowserTab, selector: Str) -> Text {
+  tab.attribute(css(selector), "transform") else panic("{selector} has no transform")
+}
+
+// Where the ship's center is drawn, in meters.
+pub fn position(tab: BrowserTab) -> (F64, F64) {
+  numbers = drawn_as(tab, ".ship").cut(')').0.replace("translate(", "").words().list()
+  meters = numbers.map(number => (number.to_float() else panic("not a number")) / 10.0)
+  (meters[0], meters[1])
+}
+
+// Holds a key until something is so, for up to twenty seconds.
+pub fn hold_until(tab: BrowserTab, key: Str, is_done: fn() -> Bool) {
+  tab.key_down(key)
+  for _ in 0..400 {
+    if is_done() { break }
+    wait(50ms)
+  }
+
+  tab.key_up(key)
+  expect is_done()
+}
+
+// Flies through both gates of the first garage, and creeps into its bay at (14 m, 37 m).
+pub fn park_in_first_garage(tab: BrowserTab) {
+  hold_until(tab, "right", () => position(tab).0 < 17.0)
+  tab.key_down("space")
+  hold_until(tab, "right", () => position(tab).0 < 14.3)
+  hold_until(tab, "down", () => position(tab).1 > 36.8)
+  wait(2s)
+  tab.key_up("space")
+}
