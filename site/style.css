@@ -13,3 +13,25 @@
 .gate-c { --gate: #7dea7a }
 .gate-d { --gate: #ffa257 }
 .gate-e { --gate: #b59cff }
+
+/* The page is as wide as it can be while the whole garage still fits the window's height. */
+main {
+  --ticket-width: 288px;
+
+  display: grid;
+  grid-template-columns: minmax(0, 1fr) var(--ticket-width);
+  gap: 12px 18px;
+  max-width: max(1000px, calc((100dvh - 200px) * 1.6 + var(--ticket-width) + 58px));
+  margin: auto;
+  padding: 12px 20px;
+  outline: none;
+}
+
+main > header { grid-column: 1 / -1; display: flex; flex-wrap: wrap; align-items: center; gap: 8px 16px }
+h1 { margin: 0 auto 0 0; font-size: 1.35rem }
+.play { display: grid; align-content: start; gap: 12px }
+
+@media (max-width: 860px) {
+  main { grid-template-columns: minmax(0, 1fr); padding: 10px 8px }
+  h1 { font-size: 1.1rem }
+}

@@ -1,4 +1,5 @@
 import ./pilot
+import ./views/receipt { Ticket }
 import ./views/stage { Stage }
 
 fn press(event: KeyEvent) {
@@ -10,7 +11,8 @@ fn press(event: KeyEvent) {
 
 view Page() {
   <main class="dark" on.keydown={press(event)} on.keyup={pilot.release(event.code)}>
-    <h1>"An Unusual Parking Request"</h1>
-    <Stage/>
+    <header><h1>"An Unusual Parking Request"</h1></header>
+    <div class="play"><Stage/></div>
+    <Ticket/>
   </main>
 }

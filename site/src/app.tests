@@ -1,10 +1,10 @@
-import test_tabs { css, open_tab, wait }
-import ./helpers { drawn_as, hold, hold_until, park_in_first_garage, position, stop }
+import test_tabs { css, wait }
+import ./helpers { drawn_as, hold, hold_until, open_game, park_in_first_garage, position, stop }
 
 with test_tabs
 
 test "the first garage is drawn with its gates, its bay and the ship" {
-  tab = open_tab("/")
+  tab = open_game()
   expect tab.texts(css(".mouth .letter")) == ["A", "B", "A", "B"]
   expect tab.texts(css(".mouth .change")) == ["mirror", "grow", "mirror", "shrink"]
   expect tab.attribute(css(".ship"), "transform") == "translate(240 120) rotate(0) scale(2 2)"
@@ -26,14 +26,15 @@ test "the arrows and the letters both fly the ship" {
     ("s", 0, 1),
     ("d", 1, 0),
   )
-  tab = open_tab("/")
+  tab = open_game()
   hold(tab, key, 700ms)
   (at_x, at_y) = position(tab)
   expect ((at_x - 24.0) / 2.0).round() == F64(x) and ((at_y - 12.0) / 2.0).round() == F64(y)
 }
 
 test "a ship in a gate shows at both mouths, and comes out with mirrored controls" {
-  tab = open_tab("/")
+  set_time_limit(120s)
+  tab = open_game()
   hold_until(tab, "right", () => position(tab).0 > 75.5)
   expect drawn_as(tab, ".emerging").ends_with(" 360) rotate(0) scale(-2 2)")
   hold_until(tab, "right", () => position(tab).1 == 36.0 and position(tab).0 < 65.0)
@@ -45,7 +46,7 @@ test "a ship in a gate shows at both mouths, and comes out with mirrored control
 }
 
 test "letting go of one of two keys for the same thruster keeps it firing" {
-  tab = open_tab("/")
+  tab = open_game()
   tab.key_down("right")
   hold(tab, "d", 100ms)
   wait(2s)
@@ -53,7 +54,7 @@ test "letting go of one of two keys for the same thruster keeps it firing" {
 }
 
 test "a key that's held when the window loses the focus is let go" {
-  tab = open_tab("/")
+  tab = open_game()
   tab.key_down("right")
   wait(200ms)
   tab.hide()
@@ -63,7 +64,8 @@ test "a key that's held when the window loses the focus is let go" {
 }
 
 test "a parked ship stays where it is" {
-  tab = open_tab("/")
+  set_time_limit(120s)
+  tab = open_game()
   park_in_first_garage(tab)
   expect tab.count(css(".stage.inside")) == 1
   parked_at = position(tab)

@@ -1,5 +1,12 @@
 // Helpers for the page tests, which fly the ship by its keys and watch where it's drawn.
-import test_tabs { BrowserTab, css, wait }
+import test_tabs { BrowserTab, css, open_tab, wait }
+
+// Fewer frames make a test quicker, and the flight is the same.
+pub fn open_game() -> BrowserTab {
+  tab = open_tab("/")
+  tab.set_frame_rate(20)
+  tab
+}
 
 pub fn hold(tab: BrowserTab, key: Str, time: Duration) {
   tab.key_down(key)

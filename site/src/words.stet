@@ -1,6 +1,7 @@
 // The names that the page gives to things.
 import ./rules/gate { Letter }
-import ./rules/pose { Change }
+import ./rules/pose { Change, Pose }
+import ./rules/ticket { Stamp, centimeters }
 
 pub fn capital(letter: Letter) -> Text { letter.name.upper_ascii() }
 
@@ -11,4 +12,20 @@ pub table change_name(change: Change) -> Str {
   :turn_left  => "turn left"
   :grow       => "grow"
   :shrink     => "shrink"
+}
+
+pub fn in_meters(length: Int) -> Text {
+  count = centimeters(length)
+  sign = if count < 0 { "−" } else { "" }
+  "{sign}{count.abs() / 100}.{(count.abs() % 100).zero_pad(2)} m"
+}
+
+pub fn fin_side(pose: Pose) -> Str {
+  if pose.is_mirrored { "mirrored" } else { "as built" }
+}
+
+pub table stamp_name(stamp: Stamp) -> Str {
+  :direct   => "No detours"
+  :spotless => "No scrapes"
+  :centered => "Well centered"
 }

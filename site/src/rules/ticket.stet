@@ -1,0 +1,47 @@
+// What the parking ticket records about a visit.
+import ./bay { margin }
+import ./gate { Gate }
+import ./visit { Visit }
+
+pub data Line { gate: Gate, is_undone: Bool }
+
+// Lists the gates in order, and marks each pair in which one was undone by going back through it.
+pub fn lines(gates: [Gate]) -> List<Line> {
+  claim result.size == gates.size
+  claim every i in 0..gates.size { result[i].gate == gates[i] }
+
+  var listed = List<Line>(), standing = List<Int>()
+  for index, gate in gates {
+    listed.push(Line { gate, is_undone: false })
+    if standing.last() is some(latest) and gates[latest] == gate.reversed() {
+      listed[latest].is_undone = true
+      listed[index].is_undone = true
+      _ = standing.pop()
+    } else {
+      standing.push(index)
+    }
+  }
+
+  listed
+}
+
+// This rounds down, so that a ship that sticks out by a hair isn't shown as fitting.
+pub fn centimeters(length: Int) -> Int {
+  claim result * 100 <= length < result * 100 + 100
+
+  length.floor_div(100)
+}
+
+pub type Stamp = direct | spotless | centered
+
+pub fn has_earned(visit: Visit, stamp: Stamp) -> Bool {
+  claim if result { visit.is_parked() }
+
+  if not visit.is_parked() { return false }
+  ship = visit.flight.ship
+  match stamp {
+    :direct => visit.flight.gates_taken.size <= visit.bay.route.size
+    :spotless => visit.flight.scrapes == 0
+    :centered => visit.bay.clearance(ship).least() >= margin / 2 * ship.pose.bulk.step
+  }
+}

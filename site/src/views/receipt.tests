@@ -1,0 +1,79 @@
+import test_tabs { BrowserTab, css, wait }
+import ../helpers { hold, hold_until, open_game, park_in_first_garage, position, stop }
+
+with test_tabs
+
+// These are above, left, right and below.
+fn clearances(tab: BrowserTab) -> List<Text> { tab.texts(css(".gap b")) }
+
+test "a new ticket compares the ship with its bay" {
+  tab = open_game()
+  expect tab.texts(css(".ours")) == ["medium", "as built", "up"]
+  expect tab.texts(css(".wanted")) == ["large", "mirrored", "up"]
+  expect tab.texts(css("tr.wrong th")) == ["Size", "Fin"]
+
+  // The ship is 6.4 m by 4.4 m, and the bay is 14.8 m by 10.8 m.
+  expect clearances(tab) == ["3.20 m", "4.20 m", "4.20 m", "3.20 m"]
+  expect tab.is_visible("if centered") and tab.is_visible("None yet")
+}
+
+test "the ticket lists the gates in order, and strikes out one that's undone" {
+  set_time_limit(120s)
+  tab = open_game()
+  hold_until(tab, "right", () => tab.count(css(".log li")) == 2)
+  expect tab.texts(css(".ours")) == ["large", "mirrored", "up"]
+  hold_until(tab, "left", () => tab.count(css(".log li")) == 3)
+  expect tab.texts(css(".log b")) == ["A", "B", "B"]
+  expect tab.texts(css(".log .what")) == ["mirror", "grow", "shrink"]
+  expect tab.texts(css(".undone .what")) == ["grow", "shrink"]
+  expect tab.texts(css(".tally")) == ["3, par 2"]
+}
+
+test "over the bay, the clearances follow the ship" {
+  set_time_limit(120s)
+  tab = open_game()
+  hold_until(tab, "right", () => position(tab).0 < 19.0)
+  stop(tab)
+  expect tab.is_visible("right now")
+
+  // Dead center is (14 m, 37 m), with a meter to spare all round.
+  (x, y) = position(tab)
+  expected = [1.0 + (y - 37.0), 1.0 + (x - 14.0), 1.0 - (x - 14.0), 1.0 - (y - 37.0)]
+  for i, text in clearances(tab) {
+    shown = text.replace("−", "-").replace(" m", "").to_float() else panic("not a length")
+    expect -0.0001 <= expected[i] - shown < 0.0101
+  }
+
+  expect tab.texts(css(".gap.wrong small")) == ["Right"]
+}
+
+test "the ticket shows the speed, and counts a scrape" {
+  tab = open_game()
+  tab.key_down("right")
+  wait(4s)
+
+  // Thrust and drag balance at 66,000 steps a second, and a medium ship has 5,000 to the meter.
+  expect tab.texts(css(".speed")) == ["13.2 m/s"] and tab.texts(css(".scrapes")) == ["0"]
+  tab.key_up("right")
+  stop(tab)
+  hold(tab, "up", 3s)
+  expect tab.texts(css(".scrapes")) == ["1"]
+}
+
+test "a tidy park earns every stamp" {
+  set_time_limit(120s)
+  tab = open_game()
+  expect tab.count(css(".earned")) == 0
+  park_in_first_garage(tab)
+  expect tab.count(css(".earned")) == 3
+}
+
+test "a detour and a scrape each cost their stamp" {
+  set_time_limit(120s)
+  tab = open_game()
+  hold_until(tab, "right", () => tab.count(css(".log li")) == 1)
+  hold_until(tab, "left", () => tab.texts(css(".scrapes")) == ["1"])
+  hold_until(tab, "right", () => tab.count(css(".log li")) == 3)
+  park_in_first_garage(tab)
+  expect tab.texts(css(".earned")) == ["Well centered (earned)"]
+}
