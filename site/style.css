@@ -3,7 +3,7 @@
 @palette { color: #ffd23f; gray: cool }
 
 :root {
-  --background: #0c0e1a;
+  --background: light-dark(#fff, #0c0e1a);
   color-scheme: dark;
 }
 
@@ -30,6 +30,8 @@ main {
 main > header { grid-column: 1 / -1; display: flex; flex-wrap: wrap; align-items: center; gap: 8px 16px }
 h1 { margin: 0 auto 0 0; font-size: 1.35rem }
 .play { display: grid; align-content: start; gap: 12px }
+.tools { display: flex; gap: 2px }
+.next { min-height: 48px; padding-inline: 20px; font-weight: 700 }
 
 @media (max-width: 860px) {
   main { grid-template-columns: minmax(0, 1fr); padding: 10px 8px }

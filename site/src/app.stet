@@ -1,18 +1,87 @@
+// The page's frame, and the keys and buttons that work the game.
+import icons { Icon }
+import widgets/shortcuts { Command }
+import widgets/tooltips { Tooltips }
+import ./game
 import ./pilot
+import ./views/desk { Desk }
+import ./views/picker { Picker }
 import ./views/receipt { Ticket }
 import ./views/stage { Stage }
 
+type Action = restart | next
+
+const commands: List<Command<Action>> = [
+  Command { id: :restart, label: "Start this garage again", keys: "r" },
+  Command { id: :next, label: "Go on, once you've parked", keys: "enter" },
+]
+
+var listener = shortcuts.Listener()
+
+fn run(chosen: Action) {
+  match chosen {
+    :restart => game.restart()
+    :next => if game.visit.is_parked() { game.open_next() }
+  }
+
+  take_the_keys()
+}
+
+// If a button kept the focus, the brake would press it again.
+fn take_the_keys() { Window.focus("game") }
+
 fn press(event: KeyEvent) {
+  // Someone who has tabbed to a button expects these to press it.
+  if event.key is " " | "Enter" and not event.target_is_self { return }
   if event.ctrl or event.meta or event.alt { return }
-  control = pilot.control_for(event.code) else return
-  event.prevent_default()
-  pilot.hold(event.code, control)
+  if pilot.control_for(event.code) is some(control) {
+    event.prevent_default()
+    pilot.hold(event.code, control)
+    take_the_keys()
+  } else if @listener.press(event, commands) is some(chosen) {
+    run(chosen)
+  }
 }
 
 view Page() {
-  <main class="dark" on.keydown={press(event)} on.keyup={pilot.release(event.code)}>
-    <header><h1>"An Unusual Parking Request"</h1></header>
-    <div class="play"><Stage/></div>
+  <main
+    id="game"
+    class="dark"
+    tabindex="-1"
+    autofocus
+    on.keydown={press(event)}
+    on.keyup={pilot.release(event.code)}
+  >
+    <header>
+      <h1>"An Unusual Parking Request"</h1>
+      <Picker
+        on.pick={
+          game.open(value)
+          take_the_keys()
+        }
+      />
+      <div class="tools">
+        <button
+          class="ghost"
+          data-tip="Start this garage again"
+          data-tip-keys="R"
+          on.click={run(:restart)}
+        >
+          <Icon name={icons.undo_2}/>"Restart"
+        </button>
+      </div>
+    </header>
+    <div class="play">
+      <Stage/>
+      <Desk>
+        if game.visit.is_parked() {
+          <button class="primary next" on.click={run(:next)}>
+            "Next garage" <Icon name={icons.corner_down_left}/>
+          </button>
+        }
+      </Desk>
+    </div>
     <Ticket/>
+    <Tooltips/>
   </main>
 }

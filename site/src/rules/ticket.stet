@@ -1,4 +1,5 @@
 // What the parking ticket records about a visit.
+import json { Json }
 import ./bay { margin }
 import ./gate { Gate }
 import ./visit { Visit }
@@ -33,6 +34,7 @@ pub fn centimeters(length: Int) -> Int {
 }
 
 pub type Stamp = direct | spotless | centered
+pub Stamp is Json
 
 pub fn has_earned(visit: Visit, stamp: Stamp) -> Bool {
   claim if result { visit.is_parked() }

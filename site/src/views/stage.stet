@@ -2,7 +2,8 @@
 import ../game
 import ../pilot
 import ../rules/bay { Bay }
-import ../rules/pose { Bulk }
+import ../rules/gate { Gate }
+import ../rules/pose { Bulk, Pose }
 import ./drawing { units }
 import ./flyer { Flyer }
 import ./gates { GateMouth }
@@ -13,6 +14,7 @@ pub view Stage() {
   live bay = game.level.bay
   live ship = game.visit.flight.ship
   live pose = @ship.pose
+  live doorway = game.level.garage.doorway(@ship)
 
   // The camera closes in for the last few meters.
   live is_lining_up = @pose == @bay.pose and @bay.is_reached_by(@ship)
@@ -26,14 +28,29 @@ pub view Stage() {
     role="img"
     aria-label="The garage"
   >
-    <g class="camera" style.transform="translate({@pan.0}px, {@pan.1}px) scale({@zoom})">
+    <g
+      class="camera"
+      key={game.number}
+      style.transform="translate({@pan.0}px, {@pan.1}px) scale({@zoom})"
+    >
       <Backdrop garage={game.level.garage}/>
       <BayPaint bay={@bay}/>
       <Structure garage={game.level.garage}/>
-      for i, gate in game.level.garage.gates key i { <GateMouth gate={gate} pose={@pose}/> }
+      for i, gate in game.level.garage.gates key i {
+        <GateMouth gate={gate} pose={pose_at(gate, @doorway, @pose)}/>
+      }
       <Flyer garage={game.level.garage} ship={@ship} controls={pilot.controls}/>
     </g>
   </svg>
+}
+
+// The part of the ship that's in a gate's far mouth already has its new pose.
+fn pose_at(gate: Gate, doorway: Gate?, pose: Pose) -> Pose {
+  if doorway is some(open) and open.exit == gate.entry {
+    pose.after(open.change) else pose
+  } else {
+    pose
+  }
 }
 
 table close_up(bulk: Bulk) -> F64 {

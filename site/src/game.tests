@@ -1,0 +1,58 @@
+import test_tabs { css, role, wait }
+import ./helpers { drawn_as, hold, hold_until, open_game, park_in_first_garage, position }
+
+with test_tabs
+
+test "parking is remembered, and the next visit starts at the next garage" {
+  set_time_limit(120s)
+  tab = open_game()
+  tab.press("enter")
+  expect tab.texts(css("h2")) == ["Visitor Parking"] and not tab.is_visible("Next garage")
+
+  park_in_first_garage(tab)
+  expect tab.has_text(role(:status), "That's parked.") and tab.is_visible("Next garage")
+  tab.press("enter")
+  tab.press("enter")
+  expect tab.texts(css("h2")) == ["Compacts Only"] and tab.is_visible("None yet")
+
+  tab.reload()
+  expect tab.texts(css("h2")) == ["Compacts Only"]
+  expect tab.is_visible("1. Visitor Parking, parked with 3 stamps")
+  expect tab.count(css(".lit")) == 3
+}
+
+test "restarting partway through a gate puts everything back" {
+  set_time_limit(120s)
+  tab = open_game()
+  hold_until(tab, "right", () => tab.count(css(".log li")) == 1)
+  expect tab.has_text(role(:status), "Your left is now your right.")
+  tab.press("r")
+  wait(1s)
+  expect drawn_as(tab, ".ship") == "translate(240 120) rotate(0) scale(2 2)"
+  expect tab.is_visible("None yet") and tab.count(css(".emerging")) == 0
+  expect tab.has_text(role(:status), "Your bay is downstairs.")
+}
+
+test "after a click on a button, Space is the brake and doesn't press it again" {
+  tab = open_game()
+  tab.click("2. Compacts Only")
+  hold(tab, "right", 1s)
+  tab.click("Restart")
+  expect position(tab) == (22.0, 26.0) and tab.is_focused(css("main"))
+  hold(tab, "right", 1s)
+  tab.press("space")
+  expect position(tab).0 > 24.0
+}
+
+test "a button that's reached by the keyboard is pressed by Space" {
+  tab = open_game()
+  tab.press_in("3. Parallel Parking", "space")
+  expect tab.texts(css("h2")) == ["Parallel Parking"]
+}
+
+test "saved progress that can't be read starts the game afresh" {
+  tab = open_game()
+  tab.store(:local, "progress", "\{\"parkings\": 7}")
+  tab.reload()
+  expect tab.texts(css("h2")) == ["Visitor Parking"]
+}

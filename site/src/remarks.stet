@@ -1,0 +1,47 @@
+// What the attendant has to say about a visit.
+
+import ./rules/pose { Change, Pose }
+import ./rules/ticket
+import ./rules/visit { Visit }
+import ./words { capital }
+
+// It's none until something has happened.
+pub fn on(visit: Visit) -> Text? {
+  ship = visit.flight.ship
+  if visit.is_parked() { return "That's parked. Welcome to Earth. Two hours maximum." }
+  if visit.settled_ticks > 0 { return "Hold it there…" }
+  if visit.bay.holds(ship) { return "You're in. Now thrusters off, and come to a stop." }
+  if visit.bay.is_reached_by(ship) { return objection(ship.pose, visit.bay.pose) }
+  latest = try visit.flight.gates_taken.last()
+  if ship.pose == visit.bay.pose { return "That's the very shape on my form. Now find the bay." }
+  if ticket.lines(visit.flight.gates_taken).last() is some(line) and line.is_undone {
+    return "Back through {capital(latest.letter)}, and it's as if it never happened."
+  }
+
+  on_change(latest.change, ship.pose)
+}
+
+fn objection(ship: Pose, bay: Pose) -> Str {
+  if ship.bulk.step > bay.bulk.step {
+    return "You're too big for this bay. I can see that from here."
+  }
+
+  if ship.bulk.step < bay.bulk.step {
+    return "Too small. Your fin and your dome each have a slot to reach."
+  }
+
+  if ship.is_mirrored != bay.is_mirrored { return "Right size, but your fin is on the wrong side." }
+  if ship.roof != bay.roof { return "So close. You're the wrong way up." }
+  "Ease it inside the line. Hold the brake as you steer, and you'll creep."
+}
+
+fn on_change(change: Change, pose: Pose) -> Str {
+  match change {
+    :mirror | :flip if not pose.is_mirrored => "Two mirrors, and your fin is back as it was built."
+    :mirror => "Mirrored, controls and all. Your left is now your right."
+    :flip => "Flipped, controls and all. That's a mirror too, only lying down."
+    :turn_right | :turn_left => "A quarter turn. Your thrusters have turned with you."
+    :grow => "Twice the size. You won't fit everywhere now."
+    :shrink => "Half the size. It's the same fee."
+  }
+}

@@ -1,0 +1,31 @@
+// What a player has achieved, as it's kept between visits to the page.
+import json { Json }
+import ./ticket { Stamp }
+
+// `level` is a position in the day shift.
+pub data Parking { level: Int, stamps: List<Stamp> }
+
+pub data Progress { parkings: List<Parking> = [] }
+
+Parking is Json
+pub Progress is Json
+
+pub fn Progress.has_parked(self, level: Int) -> Bool { @parkings.any(it => it.level == level) }
+
+pub fn Progress.has_stamp(self, level: Int, stamp: Stamp) -> Bool {
+  @parkings.any(it => it.level == level and it.stamps.has(stamp))
+}
+
+pub fn Progress.record(edit self, level: Int, stamps: [Stamp]) {
+  claim @has_parked(level) and every stamp in stamps { @has_stamp(level, stamp) }
+
+  // A worse attempt never costs a stamp.
+  claim every other: Int {
+    every stamp: Stamp {
+      if (old self).has_stamp(other, stamp) { @has_stamp(other, stamp) }
+    }
+  }
+
+  if @has_parked(level) and stamps.all(stamp => @has_stamp(level, stamp)) { return }
+  @parkings.push(Parking { level, stamps })
+}

@@ -1,0 +1,29 @@
+.picker { display: flex; gap: 4px }
+
+button {
+  display: grid;
+  place-content: center;
+  justify-items: center;
+  gap: 3px;
+  width: 36px;
+  height: 38px;
+  padding: 0;
+  border: 1.5px solid transparent;
+  border-radius: 8px;
+  background: #1d223b;
+  color: #b4bbdb;
+  font-weight: 700;
+  line-height: 1;
+}
+
+button:hover { background: #2b3152 }
+button[aria-current="true"] { border-color: #ffd23f; color: #fff }
+button.parked { color: #7dea7a }
+.pips { display: flex; gap: 3px }
+i { width: 4px; height: 4px; border-radius: 50%; background: #464d6b }
+.lit { background: #ffd23f }
+
+@media (max-width: 860px) {
+  .picker { order: 1; width: 100% }
+  button { flex: 1; width: auto }
+}

@@ -1,0 +1,27 @@
+// A button for each garage, with a pip for each stamp that it has earned.
+import ../game
+import ../rules/levels { day_shift }
+import ../rules/ticket { Stamp }
+
+pub view Picker(on.pick: Int) {
+  <nav class="picker" aria-label="Garages">
+    for index, level in day_shift key index {
+      stamps = Stamp.all.count(stamp => game.progress.has_stamp(index, stamp))
+      is_parked = game.progress.has_parked(index)
+      standing = if is_parked { ", parked with {stamps.with_noun("stamp", "stamps")}" } else { "" }
+      <button
+        class="plain"
+        class.parked={is_parked}
+        aria-label="{index + 1}. {level.title}{standing}"
+        aria-current={if index == game.number { "true" } else { "false" }}
+        data-tip={level.title}
+        on.click={on.pick(index)}
+      >
+        "{index + 1}"
+        <span class="pips">
+          for pip in 0..Stamp.all.size { <i class.lit={pip < stamps}></i> }
+        </span>
+      </button>
+    }
+  </nav>
+}
