@@ -5,6 +5,7 @@ import widgets/tooltips { Tooltips }
 import ./game
 import ./pilot
 import ./views/desk { Desk }
+import ./views/pad { Pad }
 import ./views/picker { Picker }
 import ./views/receipt { Ticket }
 import ./views/stage { Stage }
@@ -78,6 +79,8 @@ view Page() {
           <button class="primary next" on.click={run(:next)}>
             "Next garage" <Icon name={icons.corner_down_left}/>
           </button>
+        } else {
+          <Pad/>
         }
       </Desk>
     </div>

@@ -42,6 +42,8 @@ fn tick() {
 }
 
 fn record_parking() {
+  // The pad goes away now, and would never report a finger that's still on its brake.
+  pilot.release_all()
   level_number = @number
   stamps = Stamp.all.filter(stamp => has_earned(@visit, stamp))
   @saved.change(it => it.record(level_number, stamps))

@@ -4,9 +4,11 @@ import ../pilot
 import ../rules/bay { Bay }
 import ../rules/gate { Gate }
 import ../rules/pose { Bulk, Pose }
+import ../rules/thrusters { Controls }
 import ./drawing { units }
 import ./flyer { Flyer }
 import ./gates { GateMouth }
+import ./key_tags { KeyTags }
 import ./paint { BayPaint }
 import ./scenery { Backdrop, Structure }
 
@@ -15,6 +17,7 @@ pub view Stage() {
   live ship = game.visit.flight.ship
   live pose = @ship.pose
   live doorway = game.level.garage.doorway(@ship)
+  live firing = if game.visit.is_parked() { Controls {} } else { pilot.controls }
 
   // The camera closes in for the last few meters.
   live is_lining_up = @pose == @bay.pose and @bay.is_reached_by(@ship)
@@ -39,7 +42,8 @@ pub view Stage() {
       for i, gate in game.level.garage.gates key i {
         <GateMouth gate={gate} pose={pose_at(gate, @doorway, @pose)}/>
       }
-      <Flyer garage={game.level.garage} ship={@ship} controls={pilot.controls}/>
+      <Flyer garage={game.level.garage} ship={@ship} controls={@firing}/>
+      if @doorway is none and not game.visit.is_parked() { <KeyTags ship={@ship} zoom={@zoom}/> }
     </g>
   </svg>
 }

@@ -1,0 +1,45 @@
+.pad {
+  display: grid;
+  grid-template: ". . up ." 38px "brake left down right" 38px / 96px 42px 42px 42px;
+  gap: 4px;
+  touch-action: none;
+  user-select: none;
+  -webkit-user-select: none;
+}
+
+button {
+  display: flex;
+  align-items: center;
+  justify-content: center;
+  gap: 6px;
+  width: auto;
+  min-height: 0;
+  padding: 0;
+  border-radius: 8px;
+  background: #2b3152;
+  box-shadow: inset 0 -3px #0005;
+  color: #e6e9fa;
+  font-weight: 600;
+}
+
+small { color: inherit; font-size: 0.7rem; font-weight: 400; opacity: 0.75 }
+button.held { background: #ffd23f; box-shadow: none; color: #12152a }
+.brake { grid-area: brake; margin-right: 4px }
+.up { grid-area: up }
+.left { grid-area: left }
+.down { grid-area: down }
+.right { grid-area: right }
+
+@media (max-width: 860px) {
+  .pad {
+    grid-template: "brake . up ." 60px "brake left down right" 60px / minmax(0, 1fr) 68px 68px 68px;
+    gap: 6px;
+    width: 100%;
+  }
+
+  .brake { margin-right: 20px }
+}
+
+@media (pointer: coarse) {
+  small { display: none }
+}
