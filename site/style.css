@@ -37,3 +37,7 @@ h1 { margin: 0 auto 0 0; font-size: 1.35rem }
   main { grid-template-columns: minmax(0, 1fr); padding: 10px 8px }
   h1 { font-size: 1.1rem }
 }
+
+@media (max-width: 1180px) {
+  .tool-name { display: none }
+}

@@ -10,10 +10,12 @@ import ./views/picker { Picker }
 import ./views/receipt { Ticket }
 import ./views/stage { Stage }
 
-type Action = restart | next
+type Action = restart | hint | valet | next
 
 const commands: List<Command<Action>> = [
   Command { id: :restart, label: "Start this garage again", keys: "r" },
+  Command { id: :hint, label: "Ask which gate to take next", keys: "h" },
+  Command { id: :valet, label: "Watch the valet do it from the start", keys: "v" },
   Command { id: :next, label: "Go on, once you've parked", keys: "enter" },
 ]
 
@@ -22,6 +24,8 @@ var listener = shortcuts.Listener()
 fn run(chosen: Action) {
   match chosen {
     :restart => game.restart()
+    :hint => game.ask_for_hint()
+    :valet => game.call_valet()
     :next => if game.visit.is_parked() { game.open_next() }
   }
 
@@ -62,14 +66,9 @@ view Page() {
         }
       />
       <div class="tools">
-        <button
-          class="ghost"
-          data-tip="Start this garage again"
-          data-tip-keys="R"
-          on.click={run(:restart)}
-        >
-          <Icon name={icons.undo_2}/>"Restart"
-        </button>
+        <Tool does={:restart} name="Restart"><Icon name={icons.undo_2}/></Tool>
+        <Tool does={:hint} name="Hint"><Icon name={icons.lightbulb}/></Tool>
+        <Tool does={:valet} name="Valet"><Icon name={icons.concierge_bell}/></Tool>
       </div>
     </header>
     <div class="play">
@@ -87,4 +86,19 @@ view Page() {
     <Ticket/>
     <Tooltips/>
   </main>
+}
+
+view Tool(does: Action, name: Str, children: view()) {
+  command = commands.first_where(it => it.id == does) else return
+
+  <button
+    class="ghost"
+    aria-label={name}
+    data-tip={command.label}
+    data-tip-keys={command.keys.upper_ascii()}
+    on.click={run(does)}
+  >
+    children()
+    <span class="tool-name">{name}</span>
+  </button>
 }

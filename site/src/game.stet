@@ -1,10 +1,12 @@
 // The game that's being played.
 import storage
 import ./pilot
+import ./rules/level { Hint }
 import ./rules/levels { day_shift }
 import ./rules/progress { Progress }
-import ./rules/thrusters { ticks_per_second }
+import ./rules/thrusters { Controls, ticks_per_second }
 import ./rules/ticket { Stamp, has_earned }
+import ./rules/valet { Valet }
 
 const tick_ms = 1000.0 / F64(ticks_per_second)
 
@@ -17,6 +19,15 @@ pub live progress = @saved.value
 pub var number = first_unparked()
 pub live level = day_shift[@number]
 pub var visit = @level.begin()
+
+// These are the controls that the ship last obeyed, whoever was flying it.
+pub var controls = Controls {}
+pub var hint: Hint? = none
+var valet: Valet? = none
+pub var had_valet = false
+
+pub live is_valet_flying = @valet is not none
+pub live stamps = Stamp.all.filter(stamp => not @had_valet and has_earned(@visit, stamp))
 
 fn first_unparked() -> Int {
   for index in 0..day_shift.size {
@@ -33,20 +44,48 @@ pub fn open(number: Int) {
 
 pub fn open_next() { open((@number + 1) % day_shift.size) }
 
-pub fn restart() { @visit = @level.begin() }
+pub fn restart() {
+  @visit = @level.begin()
+  @hint = none
+  @valet = none
+  @had_valet = false
+}
+
+pub fn ask_for_hint() {
+  if not @visit.is_parked() { @hint = @level.hint(@visit.flight) }
+}
+
+// The valet always starts from the entrance.
+pub fn call_valet() {
+  plan = @level.plan_from(@level.start()) else panic("every bay has a route")
+  restart()
+  pilot.release_all()
+  @valet = Valet(@level.garage, plan)
+  @had_valet = true
+}
 
 fn tick() {
   if @visit.is_parked() { return }
-  @visit.tick(pilot.controls)
-  if @visit.is_parked() { record_parking() }
+
+  // Touching any control takes the ship back from the valet.
+  if pilot.controls != Controls {} { @valet = none }
+  @controls = if edit @valet is some(driver) { driver.steer(@visit.flight) } else { pilot.controls }
+  gates_before = @visit.flight.gates_taken.size
+  @visit.tick(@controls)
+  if @visit.flight.gates_taken.size > gates_before { @hint = none }
+  if @visit.is_parked() { finish() }
 }
 
-fn record_parking() {
+fn finish() {
   // The pad goes away now, and would never report a finger that's still on its brake.
   pilot.release_all()
+  @controls = Controls {}
+  @hint = none
+  @valet = none
+  if @had_valet { return }
   level_number = @number
-  stamps = Stamp.all.filter(stamp => has_earned(@visit, stamp))
-  @saved.change(it => it.record(level_number, stamps))
+  earned = @stamps
+  @saved.change(it => it.record(level_number, earned))
 }
 
 task fly {

@@ -56,3 +56,48 @@ test "saved progress that can't be read starts the game afresh" {
   tab.reload()
   expect tab.texts(css("h2")) == ["Visitor Parking"]
 }
+
+test "a hint circles one mouth, until the next gate is taken" {
+  set_time_limit(120s)
+  tab = open_game()
+  tab.click("5. Return Ticket")
+  tab.press("h")
+  expect tab.texts(css(".hinted .change")) == ["shrink"]
+  expect tab.has_text(role(:status), "Try gate A, marked “shrink”.")
+
+  // This is the wrong way, so the next hint is to go back.
+  hold_until(tab, "right", () => tab.count(css(".log li")) == 1)
+  expect tab.count(css(".hinted")) == 0 and tab.texts(css(".log .what")) == ["grow"]
+  tab.click("Hint")
+  expect tab.texts(css(".hinted .change")) == ["shrink"]
+}
+
+test "the valet parks, but earns nothing" {
+  set_time_limit(120s)
+  tab = open_game()
+  tab.click("Valet")
+  tab.click("Valet")
+  wait(20s)
+  expect tab.has_text(role(:status), "That's how it's done.")
+  expect tab.texts(css(".log .what")) == ["mirror", "grow"]
+  expect tab.count(css(".earned")) == 0 and tab.is_visible("1. Visitor Parking")
+}
+
+test "any control takes the ship back from the valet" {
+  tab = open_game()
+  tab.press("v")
+  wait(2s)
+  hold(tab, "space", 1s)
+  stopped_at = position(tab)
+  wait(2s)
+  expect stopped_at.0 > 35.0 and position(tab) == stopped_at
+}
+
+test "choosing another garage sends the valet away" {
+  tab = open_game()
+  tab.press("v")
+  wait(1s)
+  tab.click("2. Compacts Only")
+  wait(1s)
+  expect position(tab) == (22.0, 26.0)
+}

@@ -1,9 +1,10 @@
 // What the attendant has to say about a visit.
 
+import ./rules/level { Hint }
 import ./rules/pose { Change, Pose }
 import ./rules/ticket
 import ./rules/visit { Visit }
-import ./words { capital }
+import ./words { capital, change_name }
 
 // It's none until something has happened.
 pub fn on(visit: Visit) -> Text? {
@@ -19,6 +20,14 @@ pub fn on(visit: Visit) -> Text? {
   }
 
   on_change(latest.change, ship.pose)
+}
+
+pub fn on_hint(hint: Hint) -> Text {
+  match hint {
+    :take_gate(gate) =>
+      "Try gate {capital(gate.letter)}, marked “{change_name(gate.change)}”. I've circled it."
+    :go_to_bay => "No more gates. Just fly to the bay."
+  }
 }
 
 fn objection(ship: Pose, bay: Pose) -> Str {

@@ -3,6 +3,7 @@ import ./bay { Bay }
 import ./chart { Plan, Spot }
 import ./flight { Flight }
 import ./garage { Garage }
+import ./gate { Gate }
 import ./plane { Point }
 import ./ship { Ship }
 import ./visit { Visit }
@@ -19,4 +20,20 @@ pub fn Level.begin(self) -> Visit {
 
 pub fn Level.plan_from(self, start: Spot) -> Plan? {
   chart.plan_to(@garage, start, Spot { pose: @bay.pose, at: @bay.center })
+}
+
+pub type Hint = take_gate(Gate) | go_to_bay
+
+// The next move on a shortest way to the bay, from wherever the flight has got to.
+pub fn Level.hint(self, flight: Flight) -> Hint {
+  latest = flight.gates_taken.last() else return first_move(@bay.route)
+
+  // Between gates, a ship can always fly back to where it came out.
+  plan = @plan_from(Spot.in_front_of(latest.exit, flight.ship.pose))
+    else return :take_gate(latest.reversed())
+  first_move(plan.route())
+}
+
+fn first_move(route: [Gate]) -> Hint {
+  if route.first() is some(gate) { :take_gate(gate) } else { :go_to_bay }
 }

@@ -1,7 +1,7 @@
 import ./plane { meter }
 import ./ship { Ship }
 import ./thrusters { Controls }
-import ./valet { flown_by_valet }
+import ./valet { Valet, flown_by_valet }
 import ./chart
 import ./flight
 
@@ -53,4 +53,16 @@ test "however it's flown, a ship never jumps a wall" (
       expect trip.gates_taken.size > taken or moved.x.abs() + moved.y.abs() < meter / 2
     }
   }
+}
+
+test "all along the valet's way, the hint is the gate that it takes next" {
+  level = day_shift[each(0..day_shift.size)]
+  plan = level.plan_from(level.start()) else panic("there's no way to the bay")
+  var driver = Valet(level.garage, plan), visit = level.begin()
+  for index, gate in level.bay.route {
+    expect level.hint(visit.flight) == :take_gate(gate)
+    while visit.flight.gates_taken.size == index { visit.tick(driver.steer(visit.flight)) }
+  }
+
+  expect level.hint(visit.flight) == :go_to_bay
 }

@@ -5,9 +5,25 @@ import ../remarks
 pub view Desk(children: view()) {
   <div class="desk">
     <Attendant/>
-    <p class="remark" role="status">{remarks.on(game.visit) else game.level.memo}</p>
+    <p class="remark" role="status">{remark()}</p>
     children()
   </div>
+}
+
+fn remark() -> Text {
+  if game.hint is some(hint) and not game.visit.bay.holds(game.visit.flight.ship) {
+    return remarks.on_hint(hint)
+  }
+
+  if game.is_valet_flying {
+    return "Watch closely. Touch any control, and it's yours again."
+  }
+
+  if game.had_valet and game.visit.is_parked() {
+    return "That's how it's done. No stamps with the valet, though. Restart, and try it yourself."
+  }
+
+  remarks.on(game.visit) else game.level.memo
 }
 
 view Attendant() {

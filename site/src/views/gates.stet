@@ -5,10 +5,14 @@ import ../rules/pose { Change, Pose }
 import ../words { capital, change_name }
 import ./drawing { degrees, units_per_meter }
 
-pub view GateMouth(gate: Gate, pose: Pose) {
+pub view GateMouth(gate: Gate, pose: Pose, is_hinted: Bool) {
   live half = gate.entry.width * units_per_meter / 2
 
-  <g class="mouth gate-{gate.letter.name}" class.closed={not gate.admits(pose)}>
+  <g
+    class="mouth gate-{gate.letter.name}"
+    class.closed={not gate.admits(pose)}
+    class.hinted={is_hinted}
+  >
     <g transform="translate({position(gate.entry, 0)}) rotate({degrees(gate.entry.facing)})">
       for depth in 4..=28 by 4 {
         <rect class="glow" x={-@half} y={-depth} width={2 * @half} height={depth}/>
@@ -20,6 +24,7 @@ pub view GateMouth(gate: Gate, pose: Pose) {
       <rect class="post" x={@half} y="-2" width="6" height="11" rx="2"/>
     </g>
     <g class="sign" transform="translate({position(gate.entry, 46)})">
+      if is_hinted { <circle class="beacon" r="40"/> }
       <rect x="-24" y="-19" width="48" height="24" rx="12"/>
       <text class="letter" x="-10" y="-1.6">{capital(gate.letter)}</text>
       <svg x="1" y="-15" width="16" height="16" viewBox="0 0 24 24">

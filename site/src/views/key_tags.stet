@@ -15,7 +15,10 @@ pub view KeyTags(ship: Ship, zoom: F64) {
       class="key-tag key-{pressed.name} goes-{way.name}"
       transform="translate({units(edge.x)} {units(edge.y)}) rotate({degrees(way)}) scale({1.0 / zoom})"
     >
-      <path class="pointer" d="M -7 -11 H 7 Q 9 -11 9 -13 V -27 L 0 -35 L -9 -27 V -13 Q -9 -11 -7 -11 Z"/>
+      <path
+        class="pointer"
+        d="M -7 -11 H 7 Q 9 -11 9 -13 V -27 L 0 -35 L -9 -27 V -13 Q -9 -11 -7 -11 Z"
+      />
       <g transform="translate(0 -20) rotate({degrees(pressed) - degrees(way)})">
         <rect class="cap" x="-7" y="-7" width="14" height="14" rx="3"/>
         <path class="arrow" d="M 0 4 V -4 M -3.2 -1 L 0 -4.2 L 3.2 -1"/>

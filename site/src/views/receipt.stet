@@ -32,7 +32,7 @@ pub view Ticket() {
       </dl>
       <ul class="stamps" aria-label="Stamps">
         for stamp in Stamp.all {
-          is_earned = ticket.has_earned(game.visit, stamp)
+          is_earned = game.stamps.has(stamp)
           <li class.earned={is_earned}>
             {stamp_name(stamp)}
             if is_earned { <span class="sr-only">"(earned)"</span> }

@@ -1,10 +1,8 @@
 // The whole garage, with the ship in it.
 import ../game
-import ../pilot
 import ../rules/bay { Bay }
 import ../rules/gate { Gate }
 import ../rules/pose { Bulk, Pose }
-import ../rules/thrusters { Controls }
 import ./drawing { units }
 import ./flyer { Flyer }
 import ./gates { GateMouth }
@@ -17,7 +15,6 @@ pub view Stage() {
   live ship = game.visit.flight.ship
   live pose = @ship.pose
   live doorway = game.level.garage.doorway(@ship)
-  live firing = if game.visit.is_parked() { Controls {} } else { pilot.controls }
 
   // The camera closes in for the last few meters.
   live is_lining_up = @pose == @bay.pose and @bay.is_reached_by(@ship)
@@ -40,9 +37,13 @@ pub view Stage() {
       <BayPaint bay={@bay}/>
       <Structure garage={game.level.garage}/>
       for i, gate in game.level.garage.gates key i {
-        <GateMouth gate={gate} pose={pose_at(gate, @doorway, @pose)}/>
+        <GateMouth
+          gate={gate}
+          pose={pose_at(gate, @doorway, @pose)}
+          is_hinted={game.hint == some(:take_gate(gate))}
+        />
       }
-      <Flyer garage={game.level.garage} ship={@ship} controls={@firing}/>
+      <Flyer garage={game.level.garage} ship={@ship} controls={game.controls}/>
       if @doorway is none and not game.visit.is_parked() { <KeyTags ship={@ship} zoom={@zoom}/> }
     </g>
   </svg>
