@@ -2,7 +2,7 @@
 import storage
 import ./pilot
 import ./rules/level { Hint }
-import ./rules/levels { day_shift }
+import ./rules/levels
 import ./rules/progress { Progress }
 import ./rules/thrusters { Controls, ticks_per_second }
 import ./rules/ticket { Stamp, has_earned }
@@ -16,8 +16,8 @@ const longest_frame_ms = 100.0
 live saved = storage.slot("progress", Progress {})
 pub live progress = @saved.value
 
-pub var number = first_unparked()
-pub live level = day_shift[@number]
+pub var number = @progress.first_unparked(0)
+pub live level = levels.numbered(@number)
 pub var visit = @level.begin()
 
 // These are the controls that the ship last obeyed, whoever was flying it.
@@ -29,20 +29,12 @@ pub var had_valet = false
 pub live is_valet_flying = @valet is not none
 pub live stamps = Stamp.all.filter(stamp => not @had_valet and has_earned(@visit, stamp))
 
-fn first_unparked() -> Int {
-  for index in 0..day_shift.size {
-    if not @progress.has_parked(index) { return index }
-  }
-
-  0
-}
-
 pub fn open(number: Int) {
   @number = number
   restart()
 }
 
-pub fn open_next() { open((@number + 1) % day_shift.size) }
+pub fn open_next() { open(@number + 1) }
 
 pub fn restart() {
   @visit = @level.begin()

@@ -101,3 +101,13 @@ test "choosing another garage sends the valet away" {
   wait(1s)
   expect position(tab) == (22.0, 26.0)
 }
+
+test "the moon gives one night after another, and skips those that are done" {
+  set_time_limit(120s)
+  tab = open_game()
+  tab.store(:local, "progress", `{"parkings": [{"level": 9, "stamps": []}]}`)
+  tab.click("Night shift")
+  expect tab.texts(css("h2")) == ["Night Shift 1"] and tab.count(css(".mouth")) == 8
+  tab.click("Night shift")
+  expect tab.texts(css("h2")) == ["Night Shift 3"]
+}

@@ -3,6 +3,7 @@ import ./bay { Bay }
 import ./garage { Block, Garage, cars, wall }
 import ./gate { Gate, Mouth }
 import ./level { Level }
+import ./night_shift
 import ./plane { Direction, Point }
 import ./pose { Pose }
 
@@ -16,6 +17,13 @@ pub const day_shift: List<Level> = [
   low_clearance(),
   the_long_way_round(),
 ]
+
+// Levels are numbered from 0, and the night shift goes on from where the day shift ends.
+pub fn numbered(number: Int) -> Level {
+  if is_night(number) { night_shift.level(number - day_shift.size + 1) } else { day_shift[number] }
+}
+
+pub fn is_night(number: Int) -> Bool { number >= day_shift.size }
 
 fn at(x: Int, y: Int) -> Point { Point { x, y } }
 

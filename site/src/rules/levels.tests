@@ -5,30 +5,30 @@ import ./valet { Valet, flown_by_valet }
 import ./chart
 import ./flight
 
-test "each bay's route can really be flown, without a scrape" {
-  level = day_shift[each(0..day_shift.size)]
+test "each garage of the day shift is sound" { expect_sound(day_shift[each(0..day_shift.size)]) }
+
+pub fn expect_sound(level: Level) {
+  // The ship arrives the wrong size, with its fin on the wrong side.
+  bay = level.bay
+  expect bay.pose.bulk != bay.arrival.bulk and bay.pose.is_mirrored != bay.arrival.is_mirrored
+
+  // The bay's route can really be flown, without a scrape.
   visit = flown_by_valet(level)
   expect visit.is_parked() and visit.flight.scrapes == 0
-  expect visit.flight.gates_taken == level.bay.route
+  expect visit.flight.gates_taken == bay.route
+
+  expect level.garage.is_open(bay.bounds())
+  for gate in level.garage.gates { expect_set_in_a_wall(level.garage, gate.entry) }
 }
 
-test "each ship arrives the wrong size, with its fin on the wrong side" {
-  bay = day_shift[each(0..day_shift.size)].bay
-  expect bay.pose.bulk != bay.arrival.bulk and bay.pose.is_mirrored != bay.arrival.is_mirrored
-}
-
-test "each bay is painted in the open, and each mouth is set in a wall" {
-  level = day_shift[each(0..day_shift.size)]
-  expect level.garage.is_open(level.bay.bounds())
-  for gate in level.garage.gates {
-    across = if gate.entry.facing.is_sideways() { Direction.down } else { Direction.right }
-    for offset in -gate.entry.width / 2..gate.entry.width / 2 {
-      a = gate.entry.at.plus(across.by(offset))
-      b = a.plus(across.by(1))
-      behind = plane.Rect.between(a.times(meter), b.minus(gate.entry.facing.by(1)).times(meter))
-      before = plane.Rect.between(a.times(meter), b.plus(gate.entry.facing.by(3)).times(meter))
-      expect not level.garage.is_open(behind) and level.garage.is_open(before)
-    }
+fn expect_set_in_a_wall(garage: Garage, opening: Mouth) {
+  across = if opening.facing.is_sideways() { Direction.down } else { Direction.right }
+  for offset in -opening.width / 2..opening.width / 2 {
+    a = opening.at.plus(across.by(offset))
+    b = a.plus(across.by(1))
+    behind = plane.Rect.between(a.times(meter), b.minus(opening.facing.by(1)).times(meter))
+    before = plane.Rect.between(a.times(meter), b.plus(opening.facing.by(3)).times(meter))
+    expect not garage.is_open(behind) and garage.is_open(before)
   }
 }
 

@@ -2,7 +2,7 @@
 import json { Json }
 import ./ticket { Stamp }
 
-// `level` is a position in the day shift.
+// `level` is a level's number.
 pub data Parking { level: Int, stamps: List<Stamp> }
 
 pub data Progress { parkings: List<Parking> = [] }
@@ -14,6 +14,12 @@ pub fn Progress.has_parked(self, level: Int) -> Bool { @parkings.any(it => it.le
 
 pub fn Progress.has_stamp(self, level: Int, stamp: Stamp) -> Bool {
   @parkings.any(it => it.level == level and it.stamps.has(stamp))
+}
+
+pub fn Progress.first_unparked(self, from: Int) -> Int {
+  var level = from
+  while @has_parked(level) { level += 1 }
+  level
 }
 
 pub fn Progress.record(edit self, level: Int, stamps: [Stamp]) {

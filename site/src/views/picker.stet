@@ -1,9 +1,13 @@
 // A button for each garage, with a pip for each stamp that it has earned.
+import icons { Icon }
 import ../game
-import ../rules/levels { day_shift }
+import ../rules/levels { day_shift, is_night }
 import ../rules/ticket { Stamp }
 
 pub view Picker(on.pick: Int) {
+  // The moon always leads on to a night that hasn't been parked.
+  live next_night = game.progress.first_unparked(max(game.number + 1, day_shift.size))
+
   <nav class="picker" aria-label="Garages">
     for index, level in day_shift key index {
       stamps = Stamp.all.count(stamp => game.progress.has_stamp(index, stamp))
@@ -23,5 +27,14 @@ pub view Picker(on.pick: Int) {
         </span>
       </button>
     }
+    <button
+      class="plain"
+      aria-label="Night shift"
+      aria-current={if is_night(game.number) { "true" } else { "false" }}
+      data-tip="Night shift: a new garage each time"
+      on.click={on.pick(@next_night)}
+    >
+      <Icon name={icons.moon_star}/>
+    </button>
   </nav>
 }

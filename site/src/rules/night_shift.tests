@@ -1,0 +1,8 @@
+import ./levels { expect_sound }
+
+test "the first two hundred nights are sound" { expect_sound(level(each(1..=200))) }
+
+test "a night is the same each time, and unlike the next" {
+  expect level(7) == level(7)
+  expect level(7).garage != level(8).garage
+}
