@@ -4,32 +4,44 @@ import widgets/shortcuts { Command }
 import widgets/tooltips { Tooltips }
 import ./game
 import ./pilot
+import ./sounds
 import ./views/desk { Desk }
+import ./views/help { Help }
 import ./views/pad { Pad }
 import ./views/picker { Picker }
 import ./views/receipt { Ticket }
 import ./views/stage { Stage }
 
-type Action = restart | hint | valet | next
+type Action = restart | hint | valet | next | sound | help
 
 const commands: List<Command<Action>> = [
   Command { id: :restart, label: "Start this garage again", keys: "r" },
   Command { id: :hint, label: "Ask which gate to take next", keys: "h" },
   Command { id: :valet, label: "Watch the valet do it from the start", keys: "v" },
   Command { id: :next, label: "Go on, once you've parked", keys: "enter" },
+  Command { id: :sound, label: "Turn the sound on or off", keys: "m" },
+  Command { id: :help, label: "Read the regulations", keys: "?" },
 ]
 
 var listener = shortcuts.Listener()
+var is_help_open = false
 
 fn run(chosen: Action) {
+  take_the_keys()
   match chosen {
     :restart => game.restart()
     :hint => game.ask_for_hint()
     :valet => game.call_valet()
     :next => if game.visit.is_parked() { game.open_next() }
+    :sound => sounds.toggle()
+    :help => show_help()
   }
+}
 
-  take_the_keys()
+// The dialog keeps the keys to itself, so any that are down would seem to stay down.
+fn show_help() {
+  pilot.release_all()
+  @is_help_open = true
 }
 
 // If a button kept the focus, the brake would press it again.
@@ -69,6 +81,10 @@ view Page() {
         <Tool does={:restart} name="Restart"><Icon name={icons.undo_2}/></Tool>
         <Tool does={:hint} name="Hint"><Icon name={icons.lightbulb}/></Tool>
         <Tool does={:valet} name="Valet"><Icon name={icons.concierge_bell}/></Tool>
+        <Tool does={:help} name="Help"><Icon name={icons.circle_question_mark}/></Tool>
+        <Tool does={:sound} name={if sounds.is_muted { "Unmute" } else { "Mute" }}>
+          <Icon name={if sounds.is_muted { icons.volume_x } else { icons.volume_2 }}/>
+        </Tool>
       </div>
     </header>
     <div class="play">
@@ -84,6 +100,9 @@ view Page() {
       </Desk>
     </div>
     <Ticket/>
+    if @is_help_open {
+      <Help on.close={@is_help_open = false}><shortcuts.Sheet commands={commands}/></Help>
+    }
     <Tooltips/>
   </main>
 }
@@ -99,6 +118,6 @@ view Tool(does: Action, name: Str, children: view()) {
     on.click={run(does)}
   >
     children()
-    <span class="tool-name">{name}</span>
+    if does != :sound { <span class="tool-name">{name}</span> }
   </button>
 }

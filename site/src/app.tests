@@ -1,4 +1,4 @@
-import test_tabs { css, wait }
+import test_tabs { css, open_tab, role, wait }
 import ./helpers { drawn_as, hold, hold_until, open_game, park_in_first_garage, position, stop }
 
 with test_tabs
@@ -71,4 +71,35 @@ test "a parked ship stays where it is" {
   parked_at = position(tab)
   hold(tab, "up", 1s)
   expect position(tab) == parked_at
+}
+
+test "opening the regulations lets go of the keys, and closing them gives the keys back" {
+  tab = open_game()
+  tab.key_down("right")
+  wait(200ms)
+  tab.click("Help")
+  expect tab.is_visible(role(:dialog))
+  tab.key_up("right")
+  wait(2s)
+  tab.click("Understood")
+  expect position(tab).0 < 26.0 and not tab.is_visible(role(:dialog))
+  hold(tab, "left", 1s)
+  expect position(tab).0 < 23.0
+}
+
+test "the sound stays off after a reload" {
+  tab = open_tab("/")
+  tab.click("Mute")
+  tab.reload()
+  tab.click("Unmute")
+  expect tab.is_visible("Mute")
+}
+
+test "a gate is taken with the sound on" {
+  set_time_limit(120s)
+  tab = open_tab("/")
+  tab.set_frame_rate(10)
+  tab.click("3. Parallel Parking")
+  hold(tab, "right", 4s)
+  expect tab.texts(css(".log .what")) == ["turn right"] and not tab.is_visible(role(:alert))
 }

@@ -7,6 +7,7 @@ import ./rules/progress { Progress }
 import ./rules/thrusters { Controls, ticks_per_second }
 import ./rules/ticket { Stamp, has_earned }
 import ./rules/valet { Valet }
+import ./sounds
 
 const tick_ms = 1000.0 / F64(ticks_per_second)
 
@@ -63,12 +64,20 @@ fn tick() {
   if pilot.controls != Controls {} { @valet = none }
   @controls = if edit @valet is some(driver) { driver.steer(@visit.flight) } else { pilot.controls }
   gates_before = @visit.flight.gates_taken.size
+  scrapes_before = @visit.flight.scrapes
   @visit.tick(@controls)
-  if @visit.flight.gates_taken.size > gates_before { @hint = none }
+  if @visit.flight.gates_taken.get(gates_before) is some(gate) {
+    @hint = none
+    sounds.gate(gate.change)
+  }
+
+  if @visit.flight.scrapes > scrapes_before { sounds.scrape() }
   if @visit.is_parked() { finish() }
 }
 
 fn finish() {
+  sounds.parked()
+
   // The pad goes away now, and would never report a finger that's still on its brake.
   pilot.release_all()
   @controls = Controls {}

@@ -1,10 +1,11 @@
 // Helpers for the page tests, which fly the ship by its keys and watch where it's drawn.
 import test_tabs { BrowserTab, css, open_tab, wait }
 
-// Fewer frames make a test quicker, and the flight is the same.
+// Fewer frames make a test quicker, and the flight is the same. Sound would need Chromium.
 pub fn open_game() -> BrowserTab {
   tab = open_tab("/")
   tab.set_frame_rate(20)
+  tab.click("Mute")
   tab
 }
 
