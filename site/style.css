@@ -30,14 +30,26 @@ main {
 main > header { grid-column: 1 / -1; display: flex; flex-wrap: wrap; align-items: center; gap: 8px 16px }
 h1 { margin: 0 auto 0 0; font-size: 1.35rem }
 .play { display: grid; align-content: start; gap: 12px }
+.window { position: relative }
 .tools { display: flex; gap: 2px }
 .next { min-height: 48px; padding-inline: 20px; font-weight: 700 }
 
 @media (max-width: 860px) {
   main { grid-template-columns: minmax(0, 1fr); padding: 10px 8px }
-  h1 { font-size: 1.1rem }
+  main > header { gap: 6px 0 }
+  h1 { font-size: min(1.1rem, 3.7vw) }
+  .tools { gap: 0 }
+  .tools button { min-width: 0; padding-inline: 8px }
+  .next { width: 100% }
 }
 
 @media (max-width: 1180px) {
   .tool-name { display: none }
+}
+
+/* A phone on its side has the controls beside the garage, and the ticket below. */
+@media (orientation: landscape) and (max-height: 500px) {
+  main { grid-template-columns: minmax(0, 1fr); gap: 6px; padding: 4px 8px }
+  h1 { font-size: 1rem }
+  .play { grid-template-columns: minmax(0, calc((100dvh - 56px) * 1.6)) minmax(250px, 1fr) }
 }

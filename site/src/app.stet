@@ -5,6 +5,7 @@ import widgets/tooltips { Tooltips }
 import ./game
 import ./pilot
 import ./sounds
+import ./views/banner { Banner }
 import ./views/desk { Desk }
 import ./views/help { Help }
 import ./views/pad { Pad }
@@ -88,7 +89,10 @@ view Page() {
       </div>
     </header>
     <div class="play">
-      <Stage/>
+      <div class="window">
+        <Stage/>
+        if game.visit.is_parked() { <Banner/> }
+      </div>
       <Desk>
         if game.visit.is_parked() {
           <button class="primary next" on.click={run(:next)}>

@@ -11,6 +11,7 @@ test "parking is remembered, and the next visit starts at the next garage" {
 
   park_in_first_garage(tab)
   expect tab.has_text(role(:status), "That's parked.") and tab.is_visible("Next garage")
+  expect tab.texts(css(".banner .won")) == ["No detours", "No scrapes", "Well centered"]
   tab.press("enter")
   tab.press("enter")
   expect tab.texts(css("h2")) == ["Compacts Only"] and tab.is_visible("None yet")
@@ -80,7 +81,7 @@ test "the valet parks, but earns nothing" {
   wait(20s)
   expect tab.has_text(role(:status), "That's how it's done.")
   expect tab.texts(css(".log .what")) == ["mirror", "grow"]
-  expect tab.count(css(".earned")) == 0 and tab.is_visible("1. Visitor Parking")
+  expect tab.count(css(".earned, .won")) == 0 and tab.is_visible("1. Visitor Parking")
 }
 
 test "any control takes the ship back from the valet" {

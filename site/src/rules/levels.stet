@@ -47,7 +47,7 @@ fn visitor_parking() -> Level {
   ]
   Level {
     title: "Visitor Parking",
-    memo: "Your bay is downstairs. It's twice your size, and has the fin on the other side. Fly right, into gate A.",
+    memo: "Your bay is downstairs. It's twice your size, with the fin on the other side. Hold → to fly into gate A.",
     garage: Garage(blocks, [a, b]),
     entrance: at(24, 12),
     bay: bay_after([a, b], at(14, 37)),
@@ -138,7 +138,7 @@ fn return_ticket() -> Level {
   ]
   Level {
     title: "Return Ticket",
-    memo: "There's no gate for growing in this garage. Mind you, every gate works backward.",
+    memo: "A large bay, and the only mirror is a tiny one. Whatever you do to reach it, you can undo.",
     garage: Garage(blocks, [a, b]),
     entrance: at(22, 14),
     bay: bay_after([a, b.reversed(), a.reversed(), a.reversed()], at(15, 37)),

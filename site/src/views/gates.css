@@ -25,3 +25,7 @@
 }
 
 @keyframes circle { to { rotate: 1turn } }
+
+@media (max-width: 600px) {
+  .sign > :not(.beacon) { scale: 1.3 }
+}

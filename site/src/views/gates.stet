@@ -27,9 +27,9 @@ pub view GateMouth(gate: Gate, pose: Pose, is_hinted: Bool) {
       if is_hinted { <circle class="beacon" r="40"/> }
       <rect x="-24" y="-19" width="48" height="24" rx="12"/>
       <text class="letter" x="-10" y="-1.6">{capital(gate.letter)}</text>
-      <svg x="1" y="-15" width="16" height="16" viewBox="0 0 24 24">
-        <ChangeIcon change={gate.change}/>
-      </svg>
+      <g>
+        <g transform="translate(1 -15) scale(0.667)"><ChangeIcon change={gate.change}/></g>
+      </g>
       <text class="change" y="18">{change_name(gate.change)}</text>
       if pose.after(gate.change) is none {
         <text class="refusal" y="30">"size limit"</text>

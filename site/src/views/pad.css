@@ -30,14 +30,14 @@ button.held { background: #ffd23f; box-shadow: none; color: #12152a }
 .down { grid-area: down }
 .right { grid-area: right }
 
-@media (max-width: 860px) {
+@media (max-width: 860px), (max-height: 500px) {
   .pad {
-    grid-template: "brake . up ." 60px "brake left down right" 60px / minmax(0, 1fr) 68px 68px 68px;
+    grid-template: "brake . up ." 60px "brake left down right" 60px / 1.5fr 1fr 1fr 1fr;
     gap: 6px;
     width: 100%;
   }
 
-  .brake { margin-right: 20px }
+  .brake { flex-direction: column; gap: 0; margin-right: 14px }
 }
 
 @media (pointer: coarse) {

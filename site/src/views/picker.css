@@ -23,7 +23,7 @@ button.parked { color: #7dea7a }
 i { width: 4px; height: 4px; border-radius: 50%; background: #464d6b }
 .lit { background: #ffd23f }
 
-@media (max-width: 860px) {
+@media (max-width: 860px) and (orientation: portrait) {
   .picker { order: 1; width: 100% }
   button { flex: 1; width: auto }
 }

@@ -50,7 +50,7 @@ h3 {
 
 .diagram {
   display: grid;
-  grid-template: ". up ." auto "left picture right" 92px ". down ." auto / 62px minmax(0, 1fr) 62px;
+  grid-template: ". up ." auto "left picture right" clamp(72px, 100dvh - 650px, 124px) ". down ." auto / 62px minmax(0, 1fr) 62px;
   align-items: center;
   gap: 1px 2px;
   margin-top: 4px;
@@ -58,6 +58,7 @@ h3 {
 
 .diagram > svg { grid-area: picture; width: 100%; height: 100% }
 .tried { filter: drop-shadow(0 0 0.25px #000) drop-shadow(0 0 0.25px #000) }
+.oversized { opacity: 0.45 }
 .gap { display: flex; flex-flow: column; align-items: center; font-size: 12.5px; white-space: nowrap }
 .gap:is(.up, .down) { flex-direction: row; justify-content: center; align-items: baseline; gap: 6px }
 .up { grid-area: up }
@@ -65,7 +66,7 @@ h3 {
 .right { grid-area: right }
 .down { grid-area: down }
 
-.log { display: flex; flex: 1 1 0; flex-direction: column; gap: 5px; min-height: 96px; contain: size }
+.log { display: flex; flex: 1 1 0; flex-direction: column; gap: 5px; min-height: 74px; contain: size }
 
 /* A reversed column stays scrolled to its end, where the latest gate is. */
 .roll { display: flex; flex: 0 1 auto; flex-direction: column-reverse; overflow-y: auto; scrollbar-width: thin; scrollbar-color: #b9b1a0 #0000 }
@@ -106,3 +107,7 @@ dd { font-weight: 700 }
 
 @keyframes stamp { from { scale: 2.2; opacity: 0 } }
 @keyframes print { from { clip-path: inset(0 100% 0 0) } to { clip-path: inset(0) } }
+
+@media (max-width: 860px) {
+  .log { min-height: 140px }
+}

@@ -91,7 +91,7 @@ view Clearances(bay: Bay, ship: Ship) {
     <div class="diagram">
       <svg viewBox={frame(bay, ship.pose)} role="img" aria-label="The ship against its bay">
         <BayPaint bay={bay}/>
-        <g class="tried" transform={placement(@shown)}><Saucer/></g>
+        <g class="tried" class.oversized={ship.pose.bulk.step > bay.pose.bulk.step} transform={placement(@shown)}><Saucer/></g>
       </svg>
       <Side side={:up} name="Above" length={@clearance.top}/>
       <Side side={:left} name="Left" length={@clearance.left}/>

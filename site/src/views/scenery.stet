@@ -71,7 +71,7 @@ pub view Structure(garage: Garage) {
     <path d={outer_walls}/>
     for i, wall in @walls key i { <Box area={wall.area}/> }
   </g>
-  <g class="walls" fill="url(#concrete)">
+  <g class="walls" fill="url(#concrete)" stroke="url(#concrete)">
     <path d={outer_walls}/>
     for i, wall in @walls key i { <Box area={wall.area}/> }
   </g>
