@@ -115,3 +115,20 @@ test "on a phone, the garage and the controls are both on the screen" {
     expect box.y + box.height <= F64(height)
   }
 }
+
+test "the brake works when nothing has the focus" {
+  set_time_limit(120s)
+  tab = open_game()
+  tab.resize(1600, 600)
+  tab.point_at(css("body"), 5.0, 5.0)
+  tab.pointer_down()
+  tab.pointer_up()
+  expect not tab.is_focused(css("main"))
+  tab.key_down("space")
+  expect tab.count(css(".held.brake")) == 1
+}
+
+test "clicking about at random breaks nothing" {
+  set_time_limit(120s)
+  open_game().run_random_steps(30)
+}

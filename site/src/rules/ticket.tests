@@ -1,4 +1,8 @@
+import ./flight { Flight }
 import ./levels { day_shift }
+import ./plane { Direction, Point }
+import ./thrusters { Controls }
+import ./visit { settling_ticks }
 
 test "going back through gates strikes them out, from the latest to the earliest" {
   [a, b] = day_shift[0].bay.route else panic("the first route has two gates")
@@ -12,3 +16,17 @@ test "going back through gates strikes them out, from the latest to the earliest
 fn undone(gates: [Gate]) -> List<Bool> { lines(gates).map(line => line.is_undone) }
 
 expect [199, 0, -1].map(centimeters) == [1, 0, -1]
+
+// The first garage's bay leaves 2,500 of the ship's steps on each side.
+fn is_centered(offset: Point) -> Bool {
+  level = day_shift[0]
+  var visit = Visit(Flight(level.garage, level.bay.model().moved(offset)), level.bay)
+  for _ in 0..settling_ticks { visit.tick(Controls {}) }
+  expect visit.is_parked()
+  has_earned(visit, :centered)
+}
+
+test "a ship is well centered while half the margin is left on every side" {
+  way = each(Direction.all)
+  expect is_centered(way.by(1_250)) and not is_centered(way.by(1_251))
+}

@@ -10,7 +10,8 @@ import ./visit { Visit }
 pub fn flown_by_valet(level: Level) -> Visit {
   plan = level.plan_from(level.start()) else panic("there's no way to the bay")
   var valet = Valet(level.garage, plan), visit = level.begin()
-  while not visit.is_parked() and visit.ticks < 120 * ticks_per_second {
+  for _ in 0..120 * ticks_per_second {
+    if visit.is_parked() { break }
     visit.tick(valet.steer(visit.flight))
   }
 

@@ -19,7 +19,6 @@ pub fn is_nearly_still(ship: Ship) -> Bool {
 pub type Visit {
   pub readonly flight: Flight,
   pub readonly bay: Bay,
-  pub readonly ticks: Int = 0,
   pub readonly settled_ticks: Int = 0,
 }
   claim 0 <= @settled_ticks <= settling_ticks
@@ -46,7 +45,6 @@ pub fn Visit.tick(edit self, controls: Controls) {
 
   if @is_parked() { return }
   @flight.tick(controls)
-  @ticks += 1
   is_settling = @bay.holds(@flight.ship) and is_nearly_still(@flight.ship)
   @settled_ticks = if is_settling and not controls.is_thrusting() { @settled_ticks + 1 } else { 0 }
 }

@@ -7,7 +7,9 @@ import ../words { stamp_name }
 // It keeps to the half of the picture that the bay isn't in.
 pub view Banner() {
   <div class="banner" class.low={game.level.bay.center.y < 25}>
-    <strong>if game.had_valet { "Valet parked" } else { "Parked" }</strong>
+    <strong>
+      if game.had_valet { "Valet parked" } else { "Parked" }
+    </strong>
     for stamp in Stamp.all {
       is_earned = game.stamps.has(stamp)
       <span class.won={is_earned}>

@@ -46,7 +46,7 @@ h3 {
 .comparison tr > :first-child { width: 46px }
 .comparison tr > :last-child { width: 16px }
 .comparison .mark { color: #1c7a3c }
-.comparison .wrong :is(.ours, .mark), .gap.wrong { color: var(--red) }
+.comparison .wrong :is(.ours, .mark), .gap.wrong, .verdict.wrong { color: var(--red) }
 
 .diagram {
   display: grid;
@@ -58,6 +58,8 @@ h3 {
 
 .diagram > svg { grid-area: picture; width: 100%; height: 100% }
 .tried { filter: drop-shadow(0 0 0.25px #000) drop-shadow(0 0 0.25px #000) }
+.diagram :global(.line rect) { stroke-width: 4px; vector-effect: non-scaling-stroke }
+.verdict { margin-top: 3px; color: #1c7a3c; font-size: 12px; text-align: center }
 .oversized { opacity: 0.45 }
 .gap { display: flex; flex-flow: column; align-items: center; font-size: 12.5px; white-space: nowrap }
 .gap:is(.up, .down) { flex-direction: row; justify-content: center; align-items: baseline; gap: 6px }

@@ -91,13 +91,29 @@ view Clearances(bay: Bay, ship: Ship) {
     <div class="diagram">
       <svg viewBox={frame(bay, ship.pose)} role="img" aria-label="The ship against its bay">
         <BayPaint bay={bay}/>
-        <g class="tried" class.oversized={ship.pose.bulk.step > bay.pose.bulk.step} transform={placement(@shown)}><Saucer/></g>
+        <g
+          class="tried"
+          class.oversized={ship.pose.bulk.step > bay.pose.bulk.step}
+          transform={placement(@shown)}
+        >
+          <Saucer/>
+        </g>
       </svg>
       <Side side={:up} name="Above" length={@clearance.top}/>
       <Side side={:left} name="Left" length={@clearance.left}/>
       <Side side={:right} name="Right" length={@clearance.right}/>
       <Side side={:down} name="Below" length={@clearance.bottom}/>
     </div>
+    // The figures go by the outermost edges, so a ship of the wrong shape can seem to have room.
+    <p class="verdict" class.wrong={not bay.holds(@shown)}>
+      if bay.holds(@shown) {
+        "It fits"
+      } else if ship.pose == bay.pose {
+        "Over the line"
+      } else {
+        "Wrong shape for this bay"
+      }
+    </p>
   </section>
 }
 

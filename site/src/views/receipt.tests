@@ -15,6 +15,16 @@ test "a new ticket compares the ship with its bay" {
   // The ship is 6.4 m by 4.4 m, and the bay is 14.8 m by 10.8 m.
   expect clearances(tab) == ["3.20 m", "4.20 m", "4.20 m", "3.20 m"]
   expect tab.is_visible("if centered") and tab.is_visible("None yet")
+  expect tab.is_visible("Wrong shape for this bay")
+}
+
+test "a ship that's too big has less than no clearance" {
+  tab = open_game()
+  tab.click("3. Parallel Parking")
+
+  // This bay stands on end, 2.7 m wide and 3.7 m high.
+  expect clearances(tab) == ["−0.35 m", "−1.85 m", "−1.85 m", "−0.35 m"]
+  expect tab.texts(css(".wanted")) == ["small", "mirrored", "left"]
 }
 
 test "the ticket lists the gates in order, and strikes out one that's undone" {
@@ -44,7 +54,7 @@ test "over the bay, the clearances follow the ship" {
     expect -0.0001 <= expected[i] - shown < 0.0101
   }
 
-  expect tab.texts(css(".gap.wrong small")) == ["Right"]
+  expect tab.texts(css(".gap.wrong small")) == ["Right"] and tab.is_visible("Over the line")
 }
 
 test "the ticket shows the speed, and counts a scrape" {
@@ -65,7 +75,7 @@ test "a tidy park earns every stamp" {
   tab = open_game()
   expect tab.count(css(".earned")) == 0
   park_in_first_garage(tab)
-  expect tab.count(css(".earned")) == 3
+  expect tab.count(css(".earned")) == 3 and tab.is_visible("It fits")
 }
 
 test "a detour and a scrape each cost their stamp" {
