@@ -51,6 +51,9 @@ fn take_the_keys() { Window.focus("game") }
 fn press(event: KeyEvent) {
   // Someone who has tabbed to a button expects these to press it.
   if event.key is " " | "Enter" and not event.target_is_self { return }
+
+  // A Mac doesn't report keys that are let go while Command is down.
+  if event.meta { pilot.release_all() }
   if event.ctrl or event.meta or event.alt { return }
   if pilot.control_for(event.code) is some(control) {
     event.prevent_default()

@@ -63,6 +63,14 @@ test "a key that's held when the window loses the focus is let go" {
   expect position(tab).0 < 27.0
 }
 
+test "the browser's own shortcuts don't fire a thruster, or leave one firing" {
+  tab = open_game()
+  tab.key_down("right")
+  expect tab.count(css(".held")) == 1
+  tab.press("meta+s")
+  expect tab.count(css(".held")) == 0
+}
+
 test "a parked ship stays where it is" {
   set_time_limit(120s)
   tab = open_game()
