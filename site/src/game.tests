@@ -112,3 +112,13 @@ test "the moon gives one night after another, and skips those that are done" {
   tab.click("Night shift")
   expect tab.texts(css("h2")) == ["Night Shift 3"]
 }
+
+test "stamps can be earned again after the valet has had a turn" {
+  set_time_limit(120s)
+  tab = open_game()
+  tab.press("v")
+  wait(1s)
+  tab.press("r")
+  park_in_first_garage(tab)
+  expect tab.count(css(".earned")) == 3
+}

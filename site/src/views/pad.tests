@@ -38,6 +38,9 @@ test "the tags round a turned ship name the keys that really go those ways" {
     expect tab.count(css(".key-{tag}")) == 1
   }
 
+  // A tag is turned to point its way, and its arrow is turned back to match the key.
+  expect tab.attribute(css(".key-up > g"), "transform") == "translate(0 -20) rotate(-90)"
+
   hold(tab, "up", 1s)
   expect position(tab).0 > 54.0
 }

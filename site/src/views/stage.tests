@@ -1,5 +1,6 @@
 import test_tabs { BrowserTab, css }
-import ../helpers { drawn_as, open_game }
+import ../helpers { drawn_as, hold_until, open_game, position }
+import ../rules/levels { day_shift }
 
 with test_tabs
 
@@ -35,4 +36,22 @@ test "a mouth says so if the ship can't take it" {
   expect tab.texts(css(".mouth:not(.closed) .change")) == ["turn right", "shrink"]
   expect tab.texts(css(".gate-c .refusal")) == ["size limit"]
   expect tab.texts(css(".gate-d .refusal")) == ["too narrow", "too narrow"]
+}
+
+test "each copy of a ship in a gate is cut off at its own mouth" {
+  set_time_limit(120s)
+  tab = open_game()
+  tab.click("3. Parallel Parking")
+  hold_until(tab, "right", () => position(tab).0 > 35.5)
+
+  // Gate A goes in at a wall 38 m across, and comes out of a ceiling 2 m down.
+  near = box(tab, "#this-side rect").map(text => text.to_float() else panic("not a number"))
+  expect (near[0] + near[2] - 380.0).abs() < 0.001
+  expect box(tab, "#far-side rect")[1] == "20"
+}
+
+test "the camera centers on the bay, unless that would show what's outside the garage" {
+  expect framing(day_shift[1].bay, 1.0) == (0.0, 0.0)
+  expect framing(day_shift[1].bay, 3.0) == (400.0 - 1650.0, 250.0 - 1200.0)
+  expect framing(day_shift[0].bay, 1.5) == (0.0, -250.0)
 }
