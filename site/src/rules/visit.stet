@@ -11,9 +11,17 @@ const still_speed = meter / 2
 // The ship has to stay put for this long, which leaves time for one more nudge.
 pub const settling_ticks = ticks_per_second
 
-// Adding the two axes overstates the speed, so this errs toward waiting.
+// What it means to be nearly still: two seconds at this speed would cover a meter at most.
+spec fn is_within_speed_limit(ship: Ship) -> Bool {
+  (x, y) = (2 * ship.velocity.x, 2 * ship.velocity.y)
+  x * x + y * y <= ship.pose.bulk.steps_per_meter * ship.pose.bulk.steps_per_meter
+}
+
 pub fn is_nearly_still(ship: Ship) -> Bool {
-  (ship.velocity.x.abs() + ship.velocity.y.abs()) * ship.pose.bulk.step <= still_speed
+  claim result == is_within_speed_limit(ship)
+
+  limit = still_speed / ship.pose.bulk.step
+  ship.velocity.x * ship.velocity.x + ship.velocity.y * ship.velocity.y <= limit * limit
 }
 
 pub type Visit {
@@ -24,23 +32,32 @@ pub type Visit {
   claim 0 <= @settled_ticks <= settling_ticks
   // The count toward parking only runs while the whole ship is in the bay and nearly still.
   claim if @settled_ticks > 0 {
-    ship = @flight.ship
-    has_whole_ship(@bay, ship)
-      and (ship.velocity.x.abs() + ship.velocity.y.abs()) * ship.pose.bulk.step <= 5_000
+    has_whole_ship(@bay, @flight.ship) and is_within_speed_limit(@flight.ship)
   }
 
-pub fn Visit.new(flight: Flight, bay: Bay) -> Visit { Visit { flight, bay } }
+pub fn Visit.new(flight: Flight, bay: Bay) -> Visit {
+  claim result.flight == flight and result.bay == bay and result.settled_ticks == 0
 
-pub fn Visit.is_parked(self) -> Bool { @settled_ticks == settling_ticks }
+  Visit { flight, bay }
+}
+
+pub fn Visit.is_parked(self) -> Bool {
+  claim result == (@settled_ticks >= ticks_per_second)
+
+  @settled_ticks == settling_ticks
+}
 
 pub fn Visit.tick(edit self, controls: Controls) {
   claim if old @is_parked() { identical(self, old self) }
+  claim identical(@bay, old @bay)
 
-  // A ship that has done everything right is never kept waiting.
-  claim if not old @is_parked() and not controls.is_thrusting() {
-    if @bay.holds(@flight.ship) and is_nearly_still(@flight.ship) {
-      @settled_ticks == old @settled_ticks + 1
-    }
+  // A ship that has done everything right is never kept waiting, and any other starts again.
+  claim if not old @is_parked() {
+    is_right = controls.x == 0
+      and controls.y == 0
+      and has_whole_ship(@bay, @flight.ship)
+      and is_within_speed_limit(@flight.ship)
+    @settled_ticks == if is_right { old @settled_ticks + 1 } else { 0 }
   }
 
   if @is_parked() { return }

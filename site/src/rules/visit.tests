@@ -2,7 +2,7 @@ import ./bay { Clearance }
 import ./garage { Garage }
 import ./gate { Gate, Mouth }
 import ./plane { Point }
-import ./pose { Pose }
+import ./pose { Bulk, Pose }
 
 const center = Point { x: 40, y: 25 }
 const fitting = Pose { bulk: :large, is_mirrored: true }
@@ -43,6 +43,19 @@ test "drifting through the bay, or thrusting in it, doesn't count" {
   ship = Ship.resting(fitting, center)
   expect not parks_within(500, Ship { ..ship, velocity: Point { x: 20_000 } })
   expect not parks_within(120, ship, controls: Controls { y: 1, is_braking: true })
+}
+
+test "a ship that drifts diagonally at 0.48 m/s isn't kept waiting" {
+  ship = Ship { ..Ship.resting(fitting, center), velocity: Point { x: 850, y: 850 } }
+  expect parks_within(120, ship) and not parks_within(119, ship)
+}
+
+test "exactly 0.5 m/s is nearly still, and any more isn't, at each size and on any course" {
+  (bulk, tenth) = each((Bulk.small, 1_000), (Bulk.medium, 500), (Bulk.large, 250))
+  (x, y) = each((5, 0), (3, 4), (4, -3), (0, -5))
+  ship = Ship { pose: Pose { bulk }, at: Point {}, velocity: Point { x, y }.times(tenth) }
+  expect is_nearly_still(ship)
+  expect not is_nearly_still(Ship { ..ship, velocity: ship.velocity.plus(Point { x: 1 }) })
 }
 
 test "clearance is measured on each side" {
