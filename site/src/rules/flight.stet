@@ -29,8 +29,7 @@ pub type Flight {
   claim every gate in @gates_taken { @garage.gates.has(gate) }
 
 pub fn Flight.new(garage: Garage, ship: Ship) -> Flight {
-  require garage.has_room_for(ship)
-
+  if not garage.has_room_for(ship) { panic("there's no room where the ship comes in") }
   Flight { garage, arrival: ship.pose, ship }
 }
 

@@ -1,6 +1,7 @@
 // A garage's walls and gates, and where among them a ship has room.
 import ./gate { Gate }
 import ./plane { Point, Rect, meter }
+import ./room { has_speck, is_air, is_all_air, is_partway_into, is_wholly_in_air, shows_in_air }
 import ./ship { Ship }
 
 // Every garage is this many meters across and high, counting its outer walls.
@@ -14,7 +15,9 @@ pub fn in_meters(left: Int, top: Int, right: Int, bottom: Int) -> Rect {
 }
 
 pub type Material = concrete | parked_cars
+
 pub data Block { material: Material, area: Rect }
+  where area.left < area.right and area.top < area.bottom
 
 pub fn wall(left: Int, top: Int, right: Int, bottom: Int) -> Block {
   Block { material: :concrete, area: in_meters(left, top, right, bottom) }
@@ -33,11 +36,13 @@ pub type Garage { pub readonly blocks: List<Block>, pub readonly gates: List<Gat
 
 pub fn Garage.new(blocks: [Block], gates: [Gate]) -> Garage {
   claim every gate in gates { result.gates.has(gate) and result.gates.has(gate.reversed()) }
+  claim result.gates.size == 2 * gates.size and result.blocks == blocks
 
   Garage { blocks, gates: gates + gates.map(gate => gate.reversed()) }
 }
 
 pub fn Garage.is_open(self, box: Rect) -> Bool {
+  claim if box.left < box.right and box.top < box.bottom { result == is_all_air(self, box) }
   claim if result {
     every point: Point {
       if box.surrounds(point) {
@@ -46,12 +51,26 @@ pub fn Garage.is_open(self, box: Rect) -> Bool {
     }
   }
 
+  // If any speck is out of place, so is a corner of the box, or of its overlap with a block.
+  prove if box.left < box.right and box.top < box.bottom and is_all_air(self, box) {
+    is_air(self, box.left, box.top)
+      and is_air(self, box.right - 1, box.bottom - 1)
+      and every block in @blocks {
+        (x, y) = (max(box.left, block.area.left), max(box.top, block.area.top))
+        if has_speck(box, x, y) { is_air(self, x, y) }
+      }
+  }
+
   interior.contains(box) and not @blocks.any(block => block.area.overlaps(box))
 }
 
 // The gate that the ship is partway into. A gate that can't resize it is shut, like a wall.
 pub fn Garage.doorway(self, ship: Ship) -> Gate? {
   claim if result is some(gate) { @gates.has(gate) and gate.entry.is_around(ship.bounds()) }
+  claim match result {
+    some(gate) => is_partway_into(gate, ship)
+    none => every gate in @gates { not is_partway_into(gate, ship) }
+  }
 
   bounds = ship.bounds()
   @gates.first_where(gate => {
@@ -63,7 +82,16 @@ pub fn Garage.doorway(self, ship: Ship) -> Gate? {
 
 // A ship that's partway through a gate is in two places, and needs room in both.
 pub fn Garage.has_room_for(self, ship: Ship) -> Bool {
+  claim if @doorway(ship) is none { result == is_wholly_in_air(self, ship) }
+  claim if @doorway(ship) is some(way) {
+    way.carry(ship) is some(twin)
+      and result == (shows_in_air(self, way.entry, ship) and shows_in_air(self, way.exit, twin))
+  }
+
   gate = @doorway(ship) else return @is_open(ship.bounds())
   beyond = gate.carry(ship) else return false
+  proof room.a_ship_in_one_mouth_is_in_both(gate, ship)
+  proof room.its_front_is_what_shows(self, gate.entry, ship)
+  proof room.its_front_is_what_shows(self, gate.exit, beyond)
   @is_open(gate.entry.front_of(ship.bounds())) and @is_open(gate.exit.front_of(beyond.bounds()))
 }
