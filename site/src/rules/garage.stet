@@ -1,7 +1,9 @@
 // A garage's walls and gates, and where among them a ship has room.
 import ./gate { Gate }
 import ./plane { Point, Rect, meter }
-import ./room { has_speck, is_air, is_all_air, is_partway_into, is_wholly_in_air, shows_in_air }
+import ./room {
+  are_exclusive, has_speck, is_air, is_all_air, is_partway_into, is_wholly_in_air, shows_in_air,
+}
 import ./ship { Ship }
 
 // Every garage is this many meters across and high, counting its outer walls.
@@ -33,12 +35,28 @@ pub fn cars(count: Int, left: Int, floor: Int) -> Block {
 
 // `gates` has each gate twice, once for each way through it.
 pub type Garage { pub readonly blocks: List<Block>, pub readonly gates: List<Gate> }
+  claim every gate in @gates { @gates.has(gate.reversed()) }
+  // No ship can be partway into two gates, so their order never decides which it takes.
+  claim every a in @gates {
+    every b in @gates { a == b or are_exclusive(a, b) }
+  }
 
 pub fn Garage.new(blocks: [Block], gates: [Gate]) -> Garage {
   claim every gate in gates { result.gates.has(gate) and result.gates.has(gate.reversed()) }
   claim result.gates.size == 2 * gates.size and result.blocks == blocks
 
-  Garage { blocks, gates: gates + gates.map(gate => gate.reversed()) }
+  both_ways = gates + gates.map(gate => gate.reversed())
+  if not both_ways.all(a => both_ways.all(b => a == b or are_apart(a, b))) {
+    panic("two mouths are too close together")
+  }
+
+  Garage { blocks, gates: both_ways }
+}
+
+fn are_apart(a: Gate, b: Gate) -> Bool {
+  claim if result { are_exclusive(a, b) }
+
+  not a.entry.porch().overlaps(b.entry.porch())
 }
 
 pub fn Garage.is_open(self, box: Rect) -> Bool {
@@ -67,9 +85,9 @@ pub fn Garage.is_open(self, box: Rect) -> Bool {
 // The gate that the ship is partway into. A gate that can't resize it is shut, like a wall.
 pub fn Garage.doorway(self, ship: Ship) -> Gate? {
   claim if result is some(gate) { @gates.has(gate) and gate.entry.is_around(ship.bounds()) }
-  claim match result {
-    some(gate) => is_partway_into(gate, ship)
-    none => every gate in @gates { not is_partway_into(gate, ship) }
+  claim if result is some(gate) { is_partway_into(gate, ship) }
+  claim every gate in @gates {
+    if is_partway_into(gate, ship) { result == some(gate) }
   }
 
   bounds = ship.bounds()

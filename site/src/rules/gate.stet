@@ -33,6 +33,16 @@ pub fn Mouth.front_of(self, box: Rect) -> Rect {
   }
 }
 
+// The center of any ship that's partway in is inside this. No nose is 7 m long, and every ship
+// reaches more than a meter to each side.
+pub fn Mouth.porch(self) -> Rect {
+  side = @width * (meter / 2) - meter
+  across = if @facing.is_sideways() { Point { y: side } } else { Point { x: side } }
+  near = @center().minus(@facing.by(1)).minus(across)
+  far = @center().plus(@facing.by(7 * meter)).plus(across)
+  Rect.between(near, far)
+}
+
 pub type Letter = a | b | c | d | e
 
 // A gate, as it's taken in one direction.
@@ -67,6 +77,9 @@ pub fn Gate.new(letter: Letter, change: Change, entry: Mouth, exit_at: Point) ->
 
 pub fn Gate.reversed(self) -> Gate {
   claim result.entry == @exit and result.exit == @entry
+  claim result.letter == @letter
+    and result.change == inverse(@change)
+    and result.is_back != @is_back
 
   Gate {
     letter: @letter,

@@ -87,6 +87,10 @@ pub spec fn is_partway_into(gate: Gate, ship: Ship) -> Bool {
     and distance_to_go(gate.entry, ship) >= 0
 }
 
+pub spec fn are_exclusive(a: Gate, b: Gate) -> Bool {
+  every ship: Ship { not (is_partway_into(a, ship) and is_partway_into(b, ship)) }
+}
+
 pub spec fn is_wholly_in_air(garage: Garage, ship: Ship) -> Bool {
   every x: Int {
     every y: Int {
