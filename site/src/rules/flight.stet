@@ -1,10 +1,11 @@
 // A ship's flight through a garage, a tick at a time.
 import ./garage { Garage }
 import ./gate { Gate }
+import ./motion { Move, attempt, is_short }
 import ./plane { Point, meter }
 import ./pose { Pose }
 import ./ship { Ship }
-import ./thrusters { Controls, Warmth, ticks_per_second, warm_up_ticks }
+import ./thrusters { Controls, Warmth, accelerate, is_flyable, ticks_per_second, warmed }
 
 // A slower touch than this, in meters a second, leaves no mark.
 const scraping_speed = 3
@@ -27,20 +28,66 @@ pub type Flight {
   // Nothing but the gates on its ticket has changed the ship.
   claim pose_after(@arrival, @gates_taken) == some(@ship.pose)
   claim every gate in @gates_taken { @garage.gates.has(gate) }
+  claim is_flyable(@ship.velocity)
 
 pub fn Flight.new(garage: Garage, ship: Ship) -> Flight {
+  claim result == Flight { garage, arrival: ship.pose, ship, gates_taken: [], scrapes: 0 }
+
+  if not is_flyable(ship.velocity) { panic("the ship comes in faster than it can fly") }
   if not garage.has_room_for(ship) { panic("there's no room where the ship comes in") }
   Flight { garage, arrival: ship.pose, ship }
 }
 
 pub fn Flight.tick(edit self, controls: Controls) {
-  @warmth = if controls.is_thrusting() { min(@warmth + 1, warm_up_ticks) } else { 0 }
-  velocity = thrusters.accelerate(@ship.velocity, controls, @ship.pose.bulk, @warmth)
+  // The thrusters act, and the ship makes one short move along each axis. Nothing else moves it, or
+  // puts a gate on its ticket.
+  spec warmth = warmed(old @warmth, controls)
+  spec pushed = accelerate(old @ship.velocity, controls, old @ship.pose.bulk, warmth)
+  spec across = Point { x: pushed.x / ticks_per_second }
+  spec down = Point { y: pushed.y / ticks_per_second }
+  spec first = attempt(old @garage, old @ship, across)
+  spec second = attempt(old @garage, first.ship, down)
+  claim identical(@garage, old @garage) and @arrival == old @arrival
+  claim @ship.at == second.ship.at and @ship.pose == second.ship.pose
+  claim @gates_taken == listed(listed(old @gates_taken, first), second)
+  claim @ship.velocity.x == speed_after(first, pushed.x)
+  claim @ship.velocity.y == speed_after(second, pushed.y)
+  claim @scrapes == old @scrapes + scrapes_from(first, pushed.x) + scrapes_from(second, pushed.y)
+
+  @warmth = warmed(@warmth, controls)
+  velocity = accelerate(@ship.velocity, controls, @ship.pose.bulk, @warmth)
 
   // The axes move one after the other, so that the ship slides along a wall.
   x = @glide(Point { x: 1 }, velocity.x)
   y = @glide(Point { y: 1 }, velocity.y)
   @ship.velocity = Point { x, y }
+}
+
+// The flight a tick later, for claims to compare with.
+pub fn Flight.ticked(self, controls: Controls) -> Flight {
+  var later = self
+  later.tick(controls)
+  later
+}
+
+pub proof fn the_moves_of_a_tick_are_short(flight: Flight, controls: Controls, warmth: Warmth) {
+  spec pushed = accelerate(flight.ship.velocity, controls, flight.ship.pose.bulk, warmth)
+  claim is_short(Point { x: pushed.x / ticks_per_second })
+  claim is_short(Point { y: pushed.y / ticks_per_second })
+}
+
+spec fn listed(gates: [Gate], move: Move) -> [Gate] {
+  if move.gate is some(gate) { gates + [gate] } else { gates }
+}
+
+// A ship that's blocked rebounds at a quarter of its speed.
+spec fn speed_after(move: Move, speed: Int) -> Int {
+  if move.is_blocked { -speed / 4 } else { speed }
+}
+
+// A scrape is hitting something at more than 3 m/s.
+spec fn scrapes_from(move: Move, speed: Int) -> Int {
+  if move.is_blocked and speed.abs() > 3 * move.ship.pose.bulk.steps_per_meter { 1 } else { 0 }
 }
 
 // Moves along one of the ship's axes for a tick, and returns the speed that it's left with.
@@ -52,6 +99,13 @@ fn Flight.glide(edit self, axis: Point, speed: Int) -> Int {
 
 // The ship takes a gate at the moment that its center goes in.
 fn Flight.try_move(edit self, steps: Point) -> Bool {
+  spec move = attempt(old @garage, old @ship, steps)
+  claim result != move.is_blocked and @ship == move.ship
+  claim @gates_taken == listed(old @gates_taken, move)
+  claim identical(@garage, old @garage)
+    and @arrival == old @arrival
+    and @scrapes == old @scrapes
+    and @warmth == old @warmth
   claim if not result { identical(self, old self) }
 
   moved = @ship.moved(steps)

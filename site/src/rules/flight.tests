@@ -83,3 +83,24 @@ test "something in front of the exit stops the ship's nose, while its tail is st
   expect flight.gates_taken.is_empty()
   expect 80 * meter - 100 < flight.ship.bounds().right <= 80 * meter
 }
+
+test "a gate is listed as the ship's center passes the mouth, and not while it's on the line" {
+  open = two_floors(:grow)
+
+  // Drag leaves this speed at 1,200 steps a second, which is ten steps a tick.
+  on_the_line = Ship {
+    ..Ship.resting(Pose {}, Point { x: 78, y: 13 }),
+    velocity: Point { x: 1_240 },
+  }
+
+  short = Flight(open.garage, on_the_line.moved(Point { x: -10 })).ticked(Controls {})
+  expect short.gates_taken.is_empty() and short.ship.at == on_the_line.at
+
+  through = Flight(open.garage, on_the_line.moved(Point { x: -9 })).ticked(Controls {})
+  expect through.gates_taken == [open.garage.gates[0]]
+  expect through.ship == Ship {
+    pose: Pose { bulk: :large },
+    at: Point { x: 5_001, y: 92_500 },
+    velocity: Point { x: 1_200 },
+  }
+}

@@ -68,16 +68,21 @@ pub spec fn distance_to_go(mouth: Mouth, ship: Ship) -> Int {
   }
 }
 
-// The ship is between the mouth's posts, with some of it in front and some behind.
-pub spec fn is_astride(mouth: Mouth, ship: Ship) -> Bool {
+pub spec fn is_between_posts(mouth: Mouth, ship: Ship) -> Bool {
   (across, down) = half_size(ship)
-  (nose, side, off_center) = if mouth.facing is :left | :right {
-    (across, down, center(ship).1 - mouth.at.y * meter)
+  farthest = if mouth.facing is :left | :right {
+    (center(ship).1 - mouth.at.y * meter).abs() + down
   } else {
-    (down, across, center(ship).0 - mouth.at.x * meter)
+    (center(ship).0 - mouth.at.x * meter).abs() + across
   }
 
-  2 * (off_center.abs() + side) <= mouth.width * meter and distance_to_go(mouth, ship).abs() < nose
+  2 * farthest <= mouth.width * meter
+}
+
+// The ship is between the mouth's posts, with some of it in front and some behind.
+pub spec fn is_astride(mouth: Mouth, ship: Ship) -> Bool {
+  nose = if mouth.facing is :left | :right { half_size(ship).0 } else { half_size(ship).1 }
+  is_between_posts(mouth, ship) and distance_to_go(mouth, ship).abs() < nose
 }
 
 // The gate isn't shut, and the ship's nose has gone in, but not its center.

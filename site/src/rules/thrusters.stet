@@ -6,7 +6,7 @@ import ./pose { Bulk }
 pub const ticks_per_second = 120
 
 // Thrusters take this many ticks to reach full power, so that a tap is only a nudge.
-pub const warm_up_ticks = 40
+const warm_up_ticks = 40
 
 pub type Axis = Int where -1 <= it <= 1
 pub type Warmth = Int where 0 <= it <= warm_up_ticks
@@ -14,6 +14,10 @@ pub type Warmth = Int where 0 <= it <= warm_up_ticks
 pub data Controls { x: Axis = 0, y: Axis = 0, is_braking: Bool = false }
 
 pub fn Controls.is_thrusting(self) -> Bool { @x != 0 or @y != 0 }
+
+pub fn warmed(warmth: Warmth, controls: Controls) -> Warmth {
+  if controls.is_thrusting() { min(warmth + 1, warm_up_ticks) } else { 0 }
+}
 
 // A small ship takes more of its short steps, or it would crawl.
 table full_thrust(bulk: Bulk) -> Int {
@@ -27,7 +31,16 @@ const coasting_drag = 80
 const braking_drag = 10
 const friction = 25
 
+// In steps a second. Nothing enforces this, but drag outweighs any thrust before it's reached.
+const top_speed = 120_000
+
+pub fn is_flyable(velocity: Point) -> Bool {
+  -top_speed <= velocity.x <= top_speed and -top_speed <= velocity.y <= top_speed
+}
+
 pub fn accelerate(velocity: Point, controls: Controls, bulk: Bulk, warmth: Warmth) -> Point {
+  claim if is_flyable(velocity) { is_flyable(result) }
+
   thrust = full_thrust(bulk) * (warm_up_ticks + 2 * warmth) / (3 * warm_up_ticks)
   Point {
     x: slowed(velocity.x, controls.is_braking) + controls.x * thrust,

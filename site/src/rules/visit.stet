@@ -49,6 +49,7 @@ pub fn Visit.is_parked(self) -> Bool {
 
 pub fn Visit.tick(edit self, controls: Controls) {
   claim if old @is_parked() { identical(self, old self) }
+  claim if not old @is_parked() { @flight == (old @flight).ticked(controls) }
   claim identical(@bay, old @bay)
 
   // A ship that has done everything right is never kept waiting, and any other starts again.
