@@ -2,7 +2,7 @@
 import ./garage { Garage }
 import ./gate { Gate }
 import ./motion { Move, attempt, is_short }
-import ./plane { Point, meter }
+import ./plane { Direction, Point, meter }
 import ./pose { Pose }
 import ./ship { Ship }
 import ./thrusters { Controls, Warmth, accelerate, is_flyable, ticks_per_second, warmed }
@@ -74,6 +74,47 @@ pub proof fn the_moves_of_a_tick_are_short(flight: Flight, controls: Controls, w
   spec pushed = accelerate(flight.ship.velocity, controls, flight.ship.pose.bulk, warmth)
   claim is_short(Point { x: pushed.x / ticks_per_second })
   claim is_short(Point { y: pushed.y / ticks_per_second })
+}
+
+// The way on the screen that the right thruster sends a ship. It's always away from the fin.
+table rightward(roof: Direction, is_mirrored: Bool) -> Direction {
+  :up    | false => :right
+  :up    | true  => :left
+  :right | false => :down
+  :right | true  => :up
+  :down  | false => :left
+  :down  | true  => :right
+  :left  | false => :up
+  :left  | true  => :down
+}
+
+// From rest, with no wall or gate close by, the ship sets off just the way that it's steered.
+pub proof fn the_controls_go_with_the_ship(flight: Flight, controls: Controls) {
+  require flight.ship.velocity == Point {}
+  require every near: Ship {
+    if near.pose == flight.ship.pose
+        and (near.at.x - flight.ship.at.x).abs() <= 1_000
+        and (near.at.y - flight.ship.at.y).abs() <= 1_000 {
+      flight.garage.doorway(near) is none and flight.garage.has_room_for(near)
+    }
+  }
+
+  spec pose = flight.ship.pose
+  spec offset = flight.ticked(controls).ship.at.minus(flight.ship.at)
+  claim rightward(pose.roof, pose.is_mirrored).reach(offset).clamp(-1, 1) == controls.x
+  claim pose.roof.reach(offset).clamp(-1, 1) == -controls.y
+
+  pushed = accelerate(flight.ship.velocity, controls, pose.bulk, warmed(flight.warmth, controls))
+  across = Point { x: pushed.x / ticks_per_second }
+  down = Point { y: pushed.y / ticks_per_second }
+  prove is_short(across) and is_short(down)
+  prove across.x.clamp(-1, 1) == controls.x and down.y.clamp(-1, 1) == controls.y
+  first = attempt(flight.garage, flight.ship, across)
+  prove first.ship == flight.ship.moved(across)
+  second = attempt(flight.garage, first.ship, down)
+  prove second.ship == first.ship.moved(down)
+  prove flight.ticked(controls).ship.at == second.ship.at
+  prove offset == pose.orient(Point { x: across.x, y: down.y })
 }
 
 spec fn listed(gates: [Gate], move: Move) -> [Gate] {

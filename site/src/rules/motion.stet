@@ -2,7 +2,7 @@
 import ./garage { Garage }
 import ./gate { Gate }
 import ./plane { Point }
-import ./room { distance_to_go, is_between_posts, is_partway_into }
+import ./room { distance_to_go, is_between_posts, is_in_ship }
 import ./ship { Ship }
 
 // The move is along one axis, and is under a twentieth of the ship's height.
@@ -22,6 +22,8 @@ pub data Move { ship: Ship, gate: Gate? = none, is_blocked: Bool = false }
 
 // Only claims and tests call this. Keep it apart from the flight's code, which it checks.
 pub fn attempt(garage: Garage, ship: Ship, steps: Point) -> Move {
+  claim if result.gate is none and not result.is_blocked { result.ship == ship.moved(steps) }
+
   moved = ship.moved(steps)
   gate = gate_crossed(garage, ship, steps)
   arrived = if gate is some(way) { way.carry(moved) } else { some(moved) }
@@ -41,4 +43,49 @@ fn gate_crossed(garage: Garage, ship: Ship, steps: Point) -> Gate? {
   moved = ship.moved(steps)
   way = try garage.doorway(ship)
   if way.entry.distance_to(moved.center()) < 0 { way } else { none }
+}
+
+// Whatever the ship passes over on the way, it covers before or after. So it can't jump a wall.
+pub proof fn a_short_move_skips_nothing(ship: Ship, steps: Point, partway: Point, x: Int, y: Int) {
+  require is_short(steps)
+  require min(0, steps.x) <= partway.x <= max(0, steps.x)
+  require min(0, steps.y) <= partway.y <= max(0, steps.y)
+
+  claim if is_in_ship(ship.moved(partway), x, y) {
+    is_in_ship(ship, x, y) or is_in_ship(ship.moved(steps), x, y)
+  }
+}
+
+// After a crossing, the opposite move is never blocked, and puts the ship back exactly as it was.
+// One that began right on the line would only get back to the line, and needs a step more.
+pub proof fn the_opposite_move_undoes_a_crossing(garage: Garage, ship: Ship, steps: Point) {
+  require is_short(steps) and garage.has_room_for(ship)
+
+  spec there = attempt(garage, ship, steps)
+  spec back = attempt(garage, there.ship, steps.times(-1))
+  claim if there.gate is some(gate) and distance_to_go(gate.entry, ship) > 0 {
+    back == Move { ship, gate: gate.reversed() }
+  }
+
+  if there.gate is some(gate) {
+    returning = there.ship.moved(steps.times(-1))
+    prove garage.gates.has(gate) and crosses(gate, ship, ship.moved(steps))
+    prove gate.carry(ship.moved(steps)) == some(there.ship)
+    a_crossing_can_be_reversed(gate, ship, steps, there.ship)
+    prove garage.gates.has(gate.reversed())
+    if distance_to_go(gate.entry, ship) > 0 {
+      prove crosses(gate.reversed(), there.ship, returning)
+      prove gate_crossed(garage, there.ship, steps.times(-1)) == some(gate.reversed())
+      prove gate.reversed().carry(returning) == some(ship)
+    }
+  }
+}
+
+proof fn a_crossing_can_be_reversed(gate: Gate, ship: Ship, steps: Point, carried: Ship) {
+  require is_short(steps)
+  require gate.carry(ship.moved(steps)) == some(carried) and crosses(gate, ship, ship.moved(steps))
+
+  spec returning = carried.moved(steps.times(-1))
+  claim gate.reversed().carry(returning) == some(ship)
+  claim if distance_to_go(gate.entry, ship) > 0 { crosses(gate.reversed(), carried, returning) }
 }

@@ -44,7 +44,7 @@ spec fn half_size(ship: Ship) -> (Int, Int) {
   if ship.pose.roof is :up | :down { (long, short) } else { (short, long) }
 }
 
-spec fn is_in_ship(ship: Ship, x: Int, y: Int) -> Bool {
+pub spec fn is_in_ship(ship: Ship, x: Int, y: Int) -> Bool {
   (across, down) = half_size(ship)
   -across <= x - center(ship).0 < across and -down <= y - center(ship).1 < down
 }

@@ -40,11 +40,26 @@ pub fn is_flyable(velocity: Point) -> Bool {
 
 pub fn accelerate(velocity: Point, controls: Controls, bulk: Bulk, warmth: Warmth) -> Point {
   claim if is_flyable(velocity) { is_flyable(result) }
+  claim obeys(velocity.x, controls.x, result.x) and obeys(velocity.y, controls.y, result.y)
 
   thrust = full_thrust(bulk) * (warm_up_ticks + 2 * warmth) / (3 * warm_up_ticks)
   Point {
     x: slowed(velocity.x, controls.is_braking) + controls.x * thrust,
     y: slowed(velocity.y, controls.is_braking) + controls.y * thrust,
+  }
+}
+
+// Left alone, the ship slows. Thrust that isn't against its drift moves it that way on every tick,
+// and thrust that is against it takes some of it away.
+spec fn obeys(before: Int, control: Axis, after: Int) -> Bool {
+  if control == 0 {
+    return after == 0 or 0 < after < before or before < after < 0
+  }
+
+  if before * control >= 0 {
+    after * control >= ticks_per_second
+  } else {
+    after * control > before * control
   }
 }
 
