@@ -7,6 +7,7 @@ import ./gate { Gate }
 import ./plane { Point }
 import ./ship { Ship }
 import ./visit { Visit }
+import ./pose { Pose }
 
 // `entrance` is in meters. `memo` is what the attendant says first.
 pub data Level { title: Text, memo: Text, garage: Garage, entrance: Point, bay: Bay }
@@ -26,11 +27,15 @@ pub type Hint = take_gate(Gate) | go_to_bay
 
 // The next move on a shortest way to the bay, from wherever the flight has got to.
 pub fn Level.hint(self, flight: Flight) -> Hint {
-  latest = flight.gates_taken.last() else return first_move(@bay.route)
+  @hint_after(flight.gates_taken.last(), flight.ship.pose)
+}
+
+// Nothing else about a flight matters, so a test can try every case.
+fn Level.hint_after(self, last_gate: Gate?, pose: Pose) -> Hint {
+  latest = last_gate else return first_move(@bay.route)
 
   // Between gates, a ship can always fly back to where it came out.
-  plan = @plan_from(Spot.in_front_of(latest.exit, flight.ship.pose))
-    else return :take_gate(latest.reversed())
+  plan = @plan_from(Spot.in_front_of(latest.exit, pose)) else return :take_gate(latest.reversed())
   first_move(plan.route())
 }
 
