@@ -19,6 +19,11 @@ pub type Bay {
 
 // This is the only way to make a bay. It's none if a gate on the route would be shut.
 pub fn Bay.along(arrival: Pose, route: [Gate], center: Point) -> Bay? {
+  claim (result is none) == (pose_after(arrival, route) is none)
+  claim if result is some(bay) {
+    bay.arrival == arrival and bay.route == route and bay.center == center
+  }
+
   Bay { arrival, route, pose: try pose_after(arrival, route), center }
 }
 
@@ -82,6 +87,25 @@ pub fn Bay.holds(self, ship: Ship) -> Bool {
   claim result == has_whole_ship(self, ship)
 
   ship.pose == @pose and @clearance(ship).least() >= 0
+}
+
+// The slots that are painted, and the clearances on the ticket, agree with what counts as inside.
+pub proof fn what_is_shown_agrees_with_the_rule(bay: Bay, ship: Ship) {
+  claim has_whole_ship(bay, ship)
+    == (bay.slot(:hull).contains(ship.cover(outline(:hull)))
+      and bay.slot(:dome).contains(ship.cover(outline(:dome)))
+      and bay.slot(:fin).contains(ship.cover(outline(:fin))))
+
+  // The edges that clearance is measured to are the paint's outermost ones.
+  spec hull = bay.slot(:hull)
+  spec fin = bay.slot(:fin)
+  claim bay.bounds().contains(bay.slot(:dome))
+  claim bay.bounds() == Rect {
+    left: min(hull.left, fin.left),
+    top: min(hull.top, fin.top),
+    right: max(hull.right, fin.right),
+    bottom: max(hull.bottom, fin.bottom),
+  }
 }
 
 // Whether any of the ship is over the bay.

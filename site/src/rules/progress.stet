@@ -32,6 +32,19 @@ pub fn Progress.record(edit self, level: Int, stamps: [Stamp]) {
     }
   }
 
+  // Nothing is recorded that wasn't earned, here or in another garage.
+  claim every other: Int {
+    @has_parked(other) == (other == level or (old self).has_parked(other))
+  }
+
+  claim every other: Int {
+    every stamp: Stamp {
+      if @has_stamp(other, stamp) {
+        (old self).has_stamp(other, stamp) or (other == level and stamps.has(stamp))
+      }
+    }
+  }
+
   if @has_parked(level) and stamps.all(stamp => @has_stamp(level, stamp)) { return }
   @parkings.push(Parking { level, stamps })
 }

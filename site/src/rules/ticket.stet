@@ -36,8 +36,20 @@ pub fn centimeters(length: Int) -> Int {
 pub type Stamp = direct | spotless | centered
 pub Stamp is Json
 
+// What the regulations ask for. To be centered is to be within half the margin of the bay's middle.
+spec fn meets_regulation(visit: Visit, stamp: Stamp) -> Bool {
+  steps_per_meter = visit.bay.pose.bulk.steps_per_meter
+  match stamp {
+    :direct => visit.flight.gates_taken.size <= visit.bay.route.size
+    :spotless => visit.flight.scrapes == 0
+    :centered => 2 * (visit.flight.ship.at.x - visit.bay.center.x * steps_per_meter).abs() <= margin
+      and 2 * (visit.flight.ship.at.y - visit.bay.center.y * steps_per_meter).abs() <= margin
+  }
+}
+
 pub fn has_earned(visit: Visit, stamp: Stamp) -> Bool {
   claim if result { visit.is_parked() }
+  claim if visit.is_parked() { result == meets_regulation(visit, stamp) }
 
   if not visit.is_parked() { return false }
   ship = visit.flight.ship

@@ -15,6 +15,24 @@ test "going back through gates strikes them out, from the latest to the earliest
 
 fn undone(gates: [Gate]) -> List<Bool> { lines(gates).map(line => line.is_undone) }
 
+type Way = Int where 0 <= it < 4
+
+test "the gates struck out are those that cancel, a neighboring pair at a time" (ways: List<Way>) {
+  gates = ways.map(way => day_shift[0].garage.gates[way])
+  var left = List.filled_by(gates.size, index => index)
+  var at = 1
+  while at < left.size {
+    if gates[left[at]].entry == gates[left[at - 1]].exit {
+      left.remove_range(at - 1, at + 1)
+      at = 1
+    } else {
+      at += 1
+    }
+  }
+
+  expect undone(gates) == List.filled_by(gates.size, index => not left.has(index))
+}
+
 expect [199, 0, -1].map(centimeters) == [1, 0, -1]
 
 // The first garage's bay leaves 2,500 of the ship's steps on each side.
