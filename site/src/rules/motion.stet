@@ -70,7 +70,6 @@ pub proof fn the_opposite_move_undoes_a_crossing(garage: Garage, ship: Ship, ste
   if there.gate is some(gate) {
     returning = there.ship.moved(steps.times(-1))
     prove garage.gates.has(gate) and crosses(gate, ship, ship.moved(steps))
-    prove gate.carry(ship.moved(steps)) == some(there.ship)
     a_crossing_can_be_reversed(gate, ship, steps, there.ship)
     prove garage.gates.has(gate.reversed())
     if distance_to_go(gate.entry, ship) > 0 {
