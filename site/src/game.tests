@@ -1,5 +1,6 @@
-import test_tabs { css, role, wait }
+import test_tabs { becomes_true, css, role, wait }
 import ./helpers { drawn_as, hold, hold_until, open_game, park_in_first_garage, position }
+import ./rules/night_shift
 
 with test_tabs
 
@@ -71,6 +72,31 @@ test "a hint circles one mouth, until the next gate is taken" {
   expect tab.count(css(".hinted")) == 0 and tab.texts(css(".log .what")) == ["grow"]
   tab.click("Hint")
   expect tab.texts(css(".hinted .change")) == ["shrink"]
+}
+
+test "the hint follows the ship forward, and back again" {
+  set_time_limit(120s)
+  tab = open_game()
+  hold_until(tab, "right", () => tab.count(css(".log li")) == 2)
+  tab.press("h")
+  expect tab.has_text(role(:status), "No more gates.") and tab.count(css(".hinted")) == 0
+  hold_until(tab, "left", () => tab.count(css(".log li")) == 3)
+  tab.press("h")
+  expect tab.has_text(role(:status), "Try gate B, marked “grow”.")
+  expect drawn_as(tab, ".hinted > g:first-child") == "translate(420 360) rotate(90)"
+}
+
+test "on the night shift, each hint circles the mouth that the valet then takes" {
+  set_time_limit(120s)
+  tab = open_game()
+  tab.click("Night shift")
+  tab.press("v")
+  for index, gate in night_shift.level(1).bay.route {
+    tab.press("h")
+    at = gate.entry.at.times(10)
+    expect drawn_as(tab, ".hinted > g:first-child").starts_with("translate({at.x} {at.y})")
+    expect becomes_true(30s, () => tab.count(css(".log li")) > index)
+  }
 }
 
 test "the valet parks, but earns nothing" {
