@@ -20,7 +20,7 @@ spec fn crosses(gate: Gate, from: Ship, to: Ship) -> Bool {
 
 pub data Move { ship: Ship, gate: Gate? = none, is_blocked: Bool = false }
 
-// Only claims and tests call this. Keep it apart from the flight's code, which it checks.
+// Only claims call this. Keep it apart from the flight's code, which it checks.
 pub fn attempt(garage: Garage, ship: Ship, steps: Point) -> Move {
   claim if result.gate is none and not result.is_blocked { result.ship == ship.moved(steps) }
 

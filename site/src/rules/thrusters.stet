@@ -31,7 +31,7 @@ const coasting_drag = 80
 const braking_drag = 10
 const friction = 25
 
-// In steps a second. Nothing enforces this, but drag outweighs any thrust before it's reached.
+// In steps a second. No speed is clamped to this, since drag outweighs any thrust before then.
 const top_speed = 120_000
 
 pub fn is_flyable(velocity: Point) -> Bool {
