@@ -41,11 +41,15 @@ pub fn hold_until(tab: BrowserTab, key: Str, is_done: fn() -> Bool) {
 }
 
 // Flies through both gates of the first garage, and creeps into its bay at (14 m, 37 m).
-pub fn park_in_first_garage(tab: BrowserTab) {
+pub fn creep_into_first_bay(tab: BrowserTab) {
   hold_until(tab, "right", () => position(tab).0 < 17.0)
   tab.key_down("space")
   hold_until(tab, "right", () => position(tab).0 < 14.3)
   hold_until(tab, "down", () => position(tab).1 > 36.8)
-  wait(2s)
   tab.key_up("space")
+}
+
+pub fn park_in_first_garage(tab: BrowserTab) {
+  creep_into_first_bay(tab)
+  hold(tab, "space", 2s)
 }

@@ -1,5 +1,7 @@
-import test_tabs { BrowserTab, css, wait }
-import ../helpers { hold, hold_until, open_game, park_in_first_garage, position, stop }
+import test_tabs { BrowserTab, css, role, wait }
+import ../helpers {
+  creep_into_first_bay, hold, hold_until, open_game, park_in_first_garage, position, stop,
+}
 
 with test_tabs
 
@@ -68,6 +70,23 @@ test "the ticket shows the speed, and counts a scrape" {
   stop(tab)
   hold(tab, "up", 3s)
   expect tab.texts(css(".scrapes")) == ["1"]
+}
+
+test "a ship in its bay is counted as still just when the ticket reads 0.5 m/s or less" {
+  set_time_limit(120s)
+  tab = open_game()
+  creep_into_first_bay(tab)
+  stop(tab)
+  tab.set_frame_rate(120)
+  hold(tab, "right", 150ms)
+  var remarks = Map<Text, Set<Text>>()
+  for _ in 0..60 {
+    wait(9ms)
+    remarks.get_or_insert(tab.texts(css(".speed"))[0], Set()).add(tab.texts(role(:status))[0])
+  }
+
+  expect remarks["0.6 m/s"].keys() == ["You're in. Now thrusters off, and come to a stop."]
+  expect remarks["0.5 m/s"].keys() == ["Hold it there…"]
 }
 
 test "a tidy park earns every stamp" {
