@@ -2,7 +2,8 @@
 import json { Json }
 import ./bay { margin }
 import ./gate { Gate }
-import ./visit { Visit }
+import ./ship { Ship }
+import ./visit { Visit, is_nearly_still }
 
 pub data Line { gate: Gate, is_undone: Bool }
 
@@ -31,6 +32,22 @@ pub fn centimeters(length: Int) -> Int {
   claim result * 100 <= length < result * 100 + 100
 
   length.floor_div(100)
+}
+
+// The ship's speed in tenths of a meter a second. It's never understated, so a ship that's shown as
+// within a limit really is.
+pub fn speed_in_tenths(ship: Ship) -> Int {
+  claim is_no_faster_than(ship, result) and not is_no_faster_than(ship, result - 1)
+  claim (result <= 5) == is_nearly_still(ship)
+
+  steps = F64(ship.velocity.x).hypot(F64(ship.velocity.y))
+  (steps * 10.0 / F64(ship.pose.bulk.steps_per_meter)).round().to_int() else panic("not a speed")
+}
+
+spec fn is_no_faster_than(ship: Ship, tenths: Int) -> Bool {
+  limit = tenths * (ship.pose.bulk.steps_per_meter / 10)
+  tenths >= 0
+    and ship.velocity.x * ship.velocity.x + ship.velocity.y * ship.velocity.y <= limit * limit
 }
 
 pub type Stamp = direct | spotless | centered

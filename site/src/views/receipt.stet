@@ -3,11 +3,11 @@ import icons { Icon }
 import ../game
 import ../rules/bay { Bay }
 import ../rules/gate { Gate }
-import ../rules/plane { Direction, meter }
+import ../rules/plane { Direction }
 import ../rules/pose { Pose }
 import ../rules/ship { Ship }
 import ../rules/ticket { Stamp }
-import ../words { capital, change_name, fin_side, in_meters, stamp_name }
+import ../words { capital, change_name, fin_side, in_meters, speed_of, stamp_name }
 import ./drawing { placement, units }
 import ./gates { ChangeIcon }
 import ./paint { BayPaint }
@@ -27,7 +27,7 @@ pub view Ticket() {
     <GatesTaken gates={@flight.gates_taken} needed={@bay.route.size}/>
     <footer>
       <dl>
-        <div><dt>"Speed"</dt><dd class="speed">"{speed(@flight.ship).to_fixed(1)} m/s"</dd></div>
+        <div><dt>"Speed"</dt><dd class="speed">{speed_of(@flight.ship)}</dd></div>
         <div><dt>"Scrapes"</dt><dd class="scrapes">"{@flight.scrapes}"</dd></div>
       </dl>
       <ul class="stamps" aria-label="Stamps">
@@ -41,10 +41,6 @@ pub view Ticket() {
       </ul>
     </footer>
   </aside>
-}
-
-fn speed(ship: Ship) -> F64 {
-  F64(ship.velocity.x).hypot(F64(ship.velocity.y)) * F64(ship.pose.bulk.step) / F64(meter)
 }
 
 view Comparison(ship: Pose, bay: Pose) {
