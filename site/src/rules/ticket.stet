@@ -40,8 +40,9 @@ pub fn speed_in_tenths(ship: Ship) -> Int {
   claim is_no_faster_than(ship, result) and not is_no_faster_than(ship, result - 1)
   claim (result <= 5) == is_nearly_still(ship)
 
-  steps = F64(ship.velocity.x).hypot(F64(ship.velocity.y))
-  (steps * 10.0 / F64(ship.pose.bulk.steps_per_meter)).round().to_int() else panic("not a speed")
+  squared = ship.velocity.x * ship.velocity.x + ship.velocity.y * ship.velocity.y
+  if squared == 0 { return 0 }
+  (squared - 1).isqrt() / (ship.pose.bulk.steps_per_meter / 10) + 1
 }
 
 spec fn is_no_faster_than(ship: Ship, tenths: Int) -> Bool {
