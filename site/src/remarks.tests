@@ -1,5 +1,7 @@
 import ./rules/flight { Flight }
 import ./rules/levels { day_shift }
+import ./rules/night_shift
+import ./rules/plane { Point }
 import ./rules/ship { Ship }
 
 // The second garage's bay is small, mirrored and upright.
@@ -15,4 +17,12 @@ test "the attendant names what's wrong with a ship that's over the bay" {
   expect over_the_bay(Pose { bulk: :small, is_mirrored: true, roof: :left }).contains("way up")
   expect over_the_bay(Pose { bulk: :small, is_mirrored: true }).starts_with("You're in.")
   expect objection(Pose {}, Pose { bulk: :large }).starts_with("Too small")
+}
+
+test "a ship that's sinking into a gate in the floor isn't over the bay in the room below" {
+  // Gates A and C bring a ship to this mouth in this pose.
+  level = night_shift.level(143)
+  ship = Ship.resting(Pose { bulk: :large, roof: :right }, Point { x: 20, y: 23 })
+  expect level.garage.doorway(ship) is not none and level.bay.center == Point { x: 20, y: 36 }
+  expect on(Visit(Flight(level.garage, ship), level.bay)) == none
 }
