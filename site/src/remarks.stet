@@ -12,7 +12,7 @@ pub fn on(visit: Visit) -> Text? {
   if visit.is_parked() { return "That's parked. Welcome to Earth. Two hours maximum." }
   if visit.settled_ticks > 0 { return "Hold it there…" }
   if visit.bay.holds(ship) { return "You're in. Now thrusters off, and come to a stop." }
-  if visit.bay.is_reached_by(ship) { return objection(ship.pose, visit.bay.pose) }
+  if visit.is_over_bay() { return objection(ship.pose, visit.bay.pose) }
   latest = try visit.flight.gates_taken.last()
   if ship.pose == visit.bay.pose { return "That's the very shape on my form. Now find the bay." }
   if ticket.lines(visit.flight.gates_taken).last() is some(line) and line.is_undone {

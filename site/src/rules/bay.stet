@@ -107,6 +107,3 @@ pub proof fn what_is_shown_agrees_with_the_rule(bay: Bay, ship: Ship) {
     bottom: max(hull.bottom, fin.bottom),
   }
 }
-
-// Whether any of the ship is over the bay.
-pub fn Bay.is_reached_by(self, ship: Ship) -> Bool { @bounds().overlaps(ship.bounds()) }

@@ -92,6 +92,13 @@ pub spec fn is_partway_into(gate: Gate, ship: Ship) -> Bool {
     and distance_to_go(gate.entry, ship) >= 0
 }
 
+// The speck is in the ship, and not in a part of it that has gone into a gate.
+pub spec fn shows_at(garage: Garage, ship: Ship, x: Int, y: Int) -> Bool {
+  is_in_ship(ship, x, y) and every gate in garage.gates {
+    if is_partway_into(gate, ship) { is_in_front(gate.entry, x, y) }
+  }
+}
+
 pub spec fn are_exclusive(a: Gate, b: Gate) -> Bool {
   every ship: Ship { not (is_partway_into(a, ship) and is_partway_into(b, ship)) }
 }

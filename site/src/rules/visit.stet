@@ -2,6 +2,7 @@
 import ./bay { Bay, has_whole_ship }
 import ./flight { Flight }
 import ./plane { meter }
+import ./room { has_speck, shows_at }
 import ./ship { Ship }
 import ./thrusters { Controls, ticks_per_second }
 
@@ -45,6 +46,17 @@ pub fn Visit.is_parked(self) -> Bool {
   claim result == (@settled_ticks >= ticks_per_second)
 
   @settled_ticks == settling_ticks
+}
+
+// Whether any of the ship is within the bay's outermost edges.
+pub fn Visit.is_over_bay(self) -> Bool {
+  claim result == any x: Int {
+    any y: Int {
+      has_speck(@bay.bounds(), x, y) and shows_at(@flight.garage, @flight.ship, x, y)
+    }
+  }
+
+  @bay.bounds().overlaps(@flight.ship.bounds())
 }
 
 pub fn Visit.tick(edit self, controls: Controls) {

@@ -23,7 +23,7 @@ pub view Ticket() {
       <h2>{game.level.title}</h2>
     </hgroup>
     <Comparison ship={@flight.ship.pose} bay={@bay.pose}/>
-    <Clearances bay={@bay} ship={@flight.ship}/>
+    <Clearances bay={@bay} ship={@flight.ship} is_there={game.visit.is_over_bay()}/>
     <GatesTaken gates={@flight.gates_taken} needed={@bay.route.size}/>
     <footer>
       <dl>
@@ -72,16 +72,15 @@ view Feature(name: Str, ship: Str, bay: Str) {
 }
 
 // Until the ship reaches the bay, this tries its present shape in the middle of it.
-view Clearances(bay: Bay, ship: Ship) {
-  live is_there = bay.is_reached_by(ship)
-  live shown = if @is_there { ship } else { Ship.resting(ship.pose, bay.center) }
+view Clearances(bay: Bay, ship: Ship, is_there: Bool) {
+  live shown = if is_there { ship } else { Ship.resting(ship.pose, bay.center) }
   live clearance = bay.clearance(@shown)
 
   <section>
     <h3>
       "Clearance"
       <small class="measured">
-        if @is_there { "right now" } else { "if centered" }
+        if is_there { "right now" } else { "if centered" }
       </small>
     </h3>
     <div class="diagram">

@@ -17,7 +17,7 @@ pub view Stage() {
   live doorway = game.level.garage.doorway(@ship)
 
   // The camera closes in for the last few meters.
-  live is_lining_up = @pose == @bay.pose and @bay.is_reached_by(@ship)
+  live is_lining_up = @pose == @bay.pose and game.visit.is_over_bay()
   live zoom = if @is_lining_up { close_up(@pose.bulk) } else { 1.0 }
   live pan = framing(@bay, @zoom)
 
