@@ -2,7 +2,8 @@
 import ./gate { Gate }
 import ./plane { Point, Rect, meter }
 import ./room {
-  are_exclusive, has_speck, is_air, is_all_air, is_partway_into, is_wholly_in_air, shows_in_air,
+  are_exclusive, has_speck, is_air, is_all_air, is_partway_into, is_wholly_in_air, shows_at,
+  shows_in_air,
 }
 import ./ship { Ship }
 
@@ -96,6 +97,17 @@ pub fn Garage.doorway(self, ship: Ship) -> Gate? {
       and gate.entry.distance_to(ship.center()) >= 0
       and ship.pose.after(gate.change) is not none
   })
+}
+
+// The ship's bounds, less any of it that has gone into a gate.
+pub fn Garage.what_shows(self, ship: Ship) -> Rect {
+  claim result.left < result.right and result.top < result.bottom
+  claim every x: Int {
+    every y: Int { has_speck(result, x, y) == shows_at(self, ship, x, y) }
+  }
+
+  gate = @doorway(ship) else return ship.bounds()
+  gate.entry.front_of(ship.bounds())
 }
 
 // A ship that's partway through a gate is in two places, and needs room in both.

@@ -56,7 +56,14 @@ pub fn Visit.is_over_bay(self) -> Bool {
     }
   }
 
-  @bay.bounds().overlaps(@flight.ship.bounds())
+  paint = @bay.bounds()
+  showing = @flight.garage.what_shows(@flight.ship)
+
+  // If they overlap, they share the speck at the overlap's top left corner.
+  spec left = max(paint.left, showing.left)
+  spec top = max(paint.top, showing.top)
+  prove paint.overlaps(showing) == (has_speck(paint, left, top) and has_speck(showing, left, top))
+  paint.overlaps(showing)
 }
 
 pub fn Visit.tick(edit self, controls: Controls) {
