@@ -120,6 +120,15 @@ test "any control takes the ship back from the valet" {
   expect stopped_at.0 > 35.0 and position(tab) == stopped_at
 }
 
+test "a tap of the brake between two frames takes the ship back from the valet" {
+  tab = open_game()
+  tab.press("v")
+  wait(1s)
+  tab.press("space")
+  wait(6s)
+  expect tab.is_visible("None yet") and tab.texts(css(".speed")) == ["0.0 m/s"]
+}
+
 test "choosing another garage sends the valet away" {
   tab = open_game()
   tab.press("v")
