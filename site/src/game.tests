@@ -129,6 +129,33 @@ test "a tap of the brake between two frames takes the ship back from the valet" 
   expect tab.is_visible("None yet") and tab.texts(css(".speed")) == ["0.0 m/s"]
 }
 
+type Touch = tap_key | tap_pad | hold_two_keys
+
+test "however a control is touched, the valet lets go" {
+  (key, opposite, button) = each(
+    ("up", "down", "Up thruster"),
+    ("left", "right", "Left thruster"),
+    ("s", "w", "Down thruster"),
+    ("d", "a", "Right thruster"),
+    ("space", "left", "Brake"),
+  )
+  tab = open_game()
+  tab.press("v")
+  wait(200ms)
+  expect tab.has_text(role(:status), "Watch closely.")
+  match each(Touch.all) {
+    :tap_key => tab.press(key)
+    :tap_pad => tab.click(button)
+    :hold_two_keys => {
+      tab.key_down(key)
+      tab.key_down(opposite)
+    }
+  }
+
+  wait(200ms)
+  expect tab.has_text(role(:status), "Your bay is downstairs.")
+}
+
 test "choosing another garage sends the valet away" {
   tab = open_game()
   tab.press("v")
