@@ -57,7 +57,7 @@ fn press(event: KeyEvent) {
   if event.ctrl or event.meta or event.alt { return }
   if pilot.control_for(event.code) is some(control) {
     event.prevent_default()
-    pilot.hold(event.code, control)
+    game.touch(event.code, control)
     take_the_keys()
   } else if @listener.press(event, commands) is some(chosen) {
     run(chosen)

@@ -1,6 +1,6 @@
 // The game that's being played.
 import storage
-import ./pilot
+import ./pilot { Control }
 import ./rules/level { Hint }
 import ./rules/levels
 import ./rules/progress { Progress }
@@ -57,11 +57,15 @@ pub fn call_valet() {
   @had_valet = true
 }
 
+// Touching any control takes the ship back from the valet, even if it's let go before the next
+// tick.
+pub fn touch(source: Str, control: Control) {
+  @valet = none
+  pilot.hold(source, control)
+}
+
 fn tick() {
   if @visit.is_parked() { return }
-
-  // Touching any control takes the ship back from the valet.
-  if pilot.controls != Controls {} { @valet = none }
   @controls = if edit @valet is some(driver) { driver.steer(@visit.flight) } else { pilot.controls }
   gates_before = @visit.flight.gates_taken.size
   scrapes_before = @visit.flight.scrapes

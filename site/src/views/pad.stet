@@ -1,5 +1,6 @@
 // The controls on the screen, for a finger or a mouse. They light up for the keys too.
 import icons { Icon }
+import ../game
 import ../pilot { Control }
 
 pub view Pad() {
@@ -20,7 +21,7 @@ view Key(control: Control, label: Str, children: view()) {
     aria-label={label}
     tabindex="-1"
     on.mousedown.prevent={}
-    on.pointerdown={if event.button == 0 { pilot.hold("pointer {event.id}", control) }}
+    on.pointerdown={if event.button == 0 { game.touch("pointer {event.id}", control) }}
     on.pointermove={}
     on.pointerup={pilot.release("pointer {event.id}")}
     on.pointercancel={pilot.release("pointer {event.id}")}
