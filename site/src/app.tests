@@ -103,6 +103,13 @@ test "the sound stays off after a reload" {
   expect tab.is_visible("Mute")
 }
 
+test "holding M down mutes once" {
+  tab = open_tab("/")
+  tab.key_down("m")
+  tab.key_repeat("m")
+  expect tab.is_visible("Unmute")
+}
+
 test "a gate is taken with the sound on" {
   set_time_limit(120s)
   tab = open_tab("/")
