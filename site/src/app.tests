@@ -110,6 +110,19 @@ test "holding M down mutes once" {
   expect tab.is_visible("Unmute")
 }
 
+test "a shortcut's key does nothing more as it repeats" {
+  set_time_limit(120s)
+  key = commands[each(0..commands.size)].keys
+  tab = open_game()
+  tab.key_down(key)
+
+  // This leaves something for each of them to change.
+  if not tab.is_visible(role(:dialog)) { park_in_first_garage(tab) }
+  before = tab.screen()
+  tab.key_repeat(key)
+  expect tab.screen() == before
+}
+
 test "a gate is taken with the sound on" {
   set_time_limit(120s)
   tab = open_tab("/")
