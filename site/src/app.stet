@@ -59,7 +59,7 @@ fn press(event: KeyEvent) {
     event.prevent_default()
     game.touch(event.code, control)
     take_the_keys()
-  } else if @listener.press(event, commands) is some(chosen) {
+  } else if not event.repeat and @listener.press(event, commands) is some(chosen) {
     run(chosen)
   }
 }

@@ -115,6 +115,7 @@ test "a shortcut's key does nothing more as it repeats" {
   key = commands[each(0..commands.size)].keys
   tab = open_game()
   tab.key_down(key)
+  if tab.is_visible("Mute") { tab.click("Mute") }
 
   // This leaves something for each of them to change.
   if not tab.is_visible(role(:dialog)) { park_in_first_garage(tab) }
