@@ -95,6 +95,15 @@ test "opening the regulations lets go of the keys, and closing them gives the ke
   expect position(tab).0 < 23.0
 }
 
+test "on a phone that's on its side, the regulations open at their heading" {
+  set_time_limit(120s)
+  tab = open_game()
+  tab.resize(844, 390)
+  tab.click("Help")
+  wait(1s)
+  expect tab.bounding_box(css("dialog h2")).y >= tab.bounding_box(role(:dialog)).y
+}
+
 test "the sound stays off after a reload" {
   tab = open_tab("/")
   tab.click("Mute")
