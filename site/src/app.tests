@@ -104,6 +104,14 @@ test "on a phone that's on its side, the regulations open at their heading" {
   expect tab.bounding_box(css("dialog h2")).y >= tab.bounding_box(role(:dialog)).y
 }
 
+test "the keyboard alone opens and closes the regulations" {
+  tab = open_game()
+  tab.press("?")
+  expect tab.is_visible(role(:dialog))
+  for key in each("escape", "tab enter").words() { tab.press(key) }
+  expect not tab.is_visible(role(:dialog)) and tab.is_focused(css("main"))
+}
+
 test "the sound stays off after a reload" {
   tab = open_tab("/")
   tab.click("Mute")

@@ -22,7 +22,8 @@ table condition(stamp: Stamp) -> Str {
 
 pub view Help(children: view(), on.close) {
   <Dialog class="help" aria-label="Garage regulations" on.close={on.close()}>
-    <h2>"Garage regulations"</h2>
+    // Otherwise the button gets the focus, and a short window opens scrolled to the end.
+    <h2 tabindex="-1" autofocus>"Garage regulations"</h2>
     <p>
       "Fly with the arrow keys or W, A, S and D. Space is the brake, and if you hold it as you steer, you'll creep. "
       "To park, get your fin, dome and hull each into its own part of the bay, and keep still for a second."
