@@ -3,6 +3,7 @@ import ./rules/levels { day_shift }
 import ./rules/night_shift
 import ./rules/plane { Point }
 import ./rules/ship { Ship }
+import ./rules/valet { Valet }
 
 // The second garage's bay is small, mirrored and upright.
 fn over_the_bay(pose: Pose) -> Text {
@@ -25,4 +26,12 @@ test "a ship that's sinking into a gate in the floor isn't over the bay in the r
   ship = Ship.resting(Pose { bulk: :large, roof: :right }, Point { x: 20, y: 23 })
   expect level.garage.doorway(ship) is not none and level.bay.center == Point { x: 20, y: 36 }
   expect on(Visit(Flight(level.garage, ship), level.bay)) == none
+}
+
+test "the third garage's mirror comes after a turn, so it's up and down that are swapped" {
+  level = day_shift[2]
+  plan = level.plan_from(level.start()) else panic("there's no way to the bay")
+  var driver = Valet(level.garage, plan), visit = level.begin()
+  while visit.flight.gates_taken.size < 2 { visit.tick(driver.steer(visit.flight)) }
+  expect on(visit) == "Mirrored, controls and all. Your ↑ and ↓ have swapped."
 }
