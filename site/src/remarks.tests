@@ -1,7 +1,8 @@
 import ./rules/flight { Flight }
 import ./rules/levels { day_shift }
 import ./rules/night_shift
-import ./rules/plane { Point }
+import ./rules/plane { Direction, Point }
+import ./rules/pose { Bulk }
 import ./rules/ship { Ship }
 import ./rules/valet { Valet }
 
@@ -34,4 +35,16 @@ test "the third garage's mirror comes after a turn, so it's up and down that are
   var driver = Valet(level.garage, plan), visit = level.begin()
   while visit.flight.gates_taken.size < 2 { visit.tick(driver.steer(visit.flight)) }
   expect on(visit) == "Mirrored, controls and all. Your ↑ and ↓ have swapped."
+}
+
+test "whenever the attendant says that two keys have swapped, they have" {
+  before = Pose { bulk: each(Bulk.all), roof: each(Direction.all), is_mirrored: each(false, true) }
+  change = each(Change.all)
+  after = before.after(change) else return
+  said = on_change(change, after)
+  if said.contains("left is now your right") {
+    expect after.redirect(:left) == before.redirect(:right)
+  }
+
+  if said.contains("↑ and ↓") { expect after.redirect(:up) == before.redirect(:down) }
 }
