@@ -47,6 +47,7 @@ fn objection(ship: Pose, bay: Pose) -> Str {
 fn on_change(change: Change, pose: Pose) -> Str {
   match change {
     :mirror | :flip if not pose.is_mirrored => "Two mirrors, and your fin is back as it was built."
+    :mirror if pose.roof.is_sideways() => "Mirrored, controls and all. Your ↑ and ↓ have swapped."
     :mirror => "Mirrored, controls and all. Your left is now your right."
     :flip => "Flipped, controls and all. That's a mirror too, only lying down."
     :turn_right | :turn_left => "A quarter turn. Your thrusters have turned with you."
