@@ -9,6 +9,8 @@ import ../rules/ship { Part, outline }
 with test_tabs
 
 const styles: Str = embed "saucer.css"
+const page_styles: Str = embed "../../style.css"
+const view_files: [(Str, Str)] = embed "../views/"
 
 // This allows for the browser's rounding.
 const millimeter = meter / 1_000
@@ -42,13 +44,14 @@ fn is_covered(shape: Rect, boxes: [Rect]) -> Bool {
 }
 
 // A browser measures a shape without its stroke, so this reads each one's selector and width.
-fn strokes() -> List<(Text, F64)> {
+fn strokes(sheet: Str) -> List<(Text, F64)> {
   var found = List<(Text, F64)>()
-  for rule in styles.split('}') {
-    (selector, some(body)) = rule.cut('{') else continue
+  for rule in sheet.split('}') {
+    (head, some(body)) = rule.cut_last('{') else continue
     if not body.contains("stroke") { continue }
-    width = (body.cut_text("stroke-width:").1 else "1").cut(';').0.trim()
-    found.push((selector.trim(), width.to_float() else panic("not a width: {width}")))
+    selector = (head.cut_last('{').1 else head).trim().replace(":global(", ":is(")
+    width = (body.cut_text("stroke-width:").1 else "1").cut(';').0.trim().replace("px", "")
+    found.push((selector, width.to_float() else panic("not a width: {width}")))
   }
 
   found
@@ -63,14 +66,26 @@ test "all of the saucer's picture is within its outline, with its brake lights o
   wait(200ms)
 
   var shapes = measure(tab, level.bay, ".ship :not(.bumpers)")
-  expect tab.count(css(".ship [stroke], .ship [stroke-width]")) == 0 and not strokes().is_empty()
-  for (selector, width) in strokes() {
+  expect tab.count(css(".ship [stroke], .ship [stroke-width]")) == 0
+    and not strokes(styles).is_empty()
+  for (selector, width) in strokes(styles) {
     reach = whole(width / 2.0 * 1000.0) * ship.pose.bulk.step
     shapes.append(measure(tab, level.bay, ".ship {selector}").map(shape => shape.widened(reach)))
   }
 
   boxes = Part.all.map(part => ship.cover(outline(part)).widened(millimeter))
   for shape in shapes { expect is_covered(shape, boxes) }
+}
+
+// A stroke is inherited, so one on anything round the ship would count too.
+test "no other style sheet puts a stroke on the saucer" {
+  tab = open_game()
+  others = view_files.filter(((name, _)) => name.ends_with(".css") and name != "saucer.css")
+  rules = strokes(page_styles) + others.flat_map(((_, sheet)) => strokes(sheet))
+  expect not rules.is_empty()
+  for (selector, _) in rules {
+    expect tab.count(css(":is({selector}):is(.ship, .ship :not(.bumpers), :has(.ship))")) == 0
+  }
 }
 
 // Otherwise a ship that looks well inside its bay could be refused.
