@@ -2,7 +2,7 @@
 import ./garage { Garage }
 import ./gate { Gate }
 import ./plane { Point }
-import ./room { distance_to_go, is_between_posts, is_in_ship }
+import ./room { distance_to_go, is_between_posts, is_in_ship, is_partway_into }
 import ./ship { Ship }
 
 // The move is along one axis, and is under a twentieth of the ship's height.
@@ -57,7 +57,8 @@ pub proof fn a_short_move_skips_nothing(ship: Ship, steps: Point, partway: Point
 }
 
 // After a crossing, the opposite move is never blocked, and puts the ship back exactly as it was.
-// One that began right on the line would only get back to the line, and needs a step more.
+// One that began right on the line only gets back to the line, which is the same place as seen from
+// the other mouth.
 pub proof fn the_opposite_move_undoes_a_crossing(garage: Garage, ship: Ship, steps: Point) {
   require is_short(steps) and garage.has_room_for(ship)
 
@@ -65,6 +66,10 @@ pub proof fn the_opposite_move_undoes_a_crossing(garage: Garage, ship: Ship, ste
   spec back = attempt(garage, there.ship, steps.times(-1))
   claim if there.gate is some(gate) and distance_to_go(gate.entry, ship) > 0 {
     back == Move { ship, gate: gate.reversed() }
+  }
+
+  claim if there.gate is some(gate) and distance_to_go(gate.entry, ship) == 0 {
+    not back.is_blocked and gate.carry(ship) == some(back.ship)
   }
 
   if there.gate is some(gate) {
@@ -76,6 +81,11 @@ pub proof fn the_opposite_move_undoes_a_crossing(garage: Garage, ship: Ship, ste
       prove crosses(gate.reversed(), there.ship, returning)
       prove gate_crossed(garage, there.ship, steps.times(-1)) == some(gate.reversed())
       prove gate.reversed().carry(returning) == some(ship)
+    } else {
+      prove gate.carry(ship) == some(returning)
+      on_the_line_both_mouths_have_room(garage, gate, ship, returning)
+      prove garage.doorway(there.ship) == some(gate.reversed())
+      prove gate_crossed(garage, there.ship, steps.times(-1)) is none
     }
   }
 }
@@ -85,6 +95,24 @@ proof fn a_crossing_can_be_reversed(gate: Gate, ship: Ship, steps: Point, carrie
   require gate.carry(ship.moved(steps)) == some(carried) and crosses(gate, ship, ship.moved(steps))
 
   spec returning = carried.moved(steps.times(-1))
-  claim gate.reversed().carry(returning) == some(ship)
+  claim gate.reversed().carry(returning) == some(ship) and gate.carry(ship) == some(returning)
+  claim is_partway_into(gate.reversed(), carried)
   claim if distance_to_go(gate.entry, ship) > 0 { crosses(gate.reversed(), carried, returning) }
+}
+
+proof fn on_the_line_both_mouths_have_room(garage: Garage, gate: Gate, ship: Ship, twin: Ship) {
+  require garage.gates.has(gate) and garage.has_room_for(ship) and gate.carry(ship) == some(twin)
+  require is_between_posts(gate.entry, ship) and distance_to_go(gate.entry, ship) == 0
+
+  claim distance_to_go(gate.exit, twin) == 0 and garage.has_room_for(twin)
+
+  prove is_partway_into(gate, ship)
+  prove garage.doorway(ship) == some(gate)
+
+  room.a_ship_in_one_mouth_is_in_both(gate, ship)
+  prove distance_to_go(gate.exit, twin) == 0
+  prove gate.reversed().carry(twin) == some(ship)
+  prove is_partway_into(gate.reversed(), twin)
+  prove garage.gates.has(gate.reversed())
+  prove garage.doorway(twin) == some(gate.reversed())
 }
