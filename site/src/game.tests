@@ -1,5 +1,7 @@
 import test_tabs { becomes_true, css, role, wait }
-import ./helpers { drawn_as, hold, hold_until, open_game, park_in_first_garage, position }
+import ./helpers {
+  creep_into_first_bay, drawn_as, hold, hold_until, open_game, park_in_first_garage, position,
+}
 import ./rules/night_shift
 
 with test_tabs
@@ -183,4 +185,26 @@ test "stamps can be earned again after the valet has had a turn" {
   tab.press("r")
   park_in_first_garage(tab)
   expect tab.count(css(".earned")) == 3
+}
+
+test "a visit that the valet began earns nothing, though the player parks it" {
+  set_time_limit(120s)
+  tab = open_game()
+  tab.press("v")
+  wait(1s)
+  park_in_first_garage(tab)
+  expect tab.is_visible("Valet parked") and tab.count(css(".earned, .won, .lit")) == 0
+  expect tab.stored(:local, "progress") is none
+}
+
+test "parking keeps what another tab saved during the flight, heard of or not" {
+  set_time_limit(120s)
+  tab = open_game()
+  creep_into_first_bay(tab)
+  theirs = `{"parkings": [{"level": 1, "stamps": ["direct"]}]}`
+  tab.store(:local, "progress", theirs, is_heard: each(true, false))
+  hold(tab, "space", 2s)
+  tab.reload()
+  expect tab.is_visible("1. Visitor Parking, parked with 3 stamps")
+  expect tab.is_visible("2. Compacts Only, parked with 1 stamp")
 }
