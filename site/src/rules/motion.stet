@@ -80,7 +80,6 @@ pub proof fn the_opposite_move_undoes_a_crossing(garage: Garage, ship: Ship, ste
     if distance_to_go(gate.entry, ship) > 0 {
       prove crosses(gate.reversed(), there.ship, returning)
       prove gate_crossed(garage, there.ship, steps.times(-1)) == some(gate.reversed())
-      prove gate.reversed().carry(returning) == some(ship)
     } else {
       prove gate.carry(ship) == some(returning)
       on_the_line_both_mouths_have_room(garage, gate, ship, returning)
@@ -113,6 +112,4 @@ proof fn on_the_line_both_mouths_have_room(garage: Garage, gate: Gate, ship: Shi
   prove distance_to_go(gate.exit, twin) == 0
   prove gate.reversed().carry(twin) == some(ship)
   prove is_partway_into(gate.reversed(), twin)
-  prove garage.gates.has(gate.reversed())
-  prove garage.doorway(twin) == some(gate.reversed())
 }
