@@ -5,7 +5,7 @@ import test_tabs { BrowserTab, css, open_tab, wait }
 pub fn open_game() -> BrowserTab {
   tab = open_tab("/")
   tab.set_frame_rate(20)
-  tab.click("Mute")
+  if tab.is_visible("Mute") { tab.click("Mute") }
   tab
 }
 
