@@ -3,6 +3,7 @@ import icons { Icon }
 import widgets/shortcuts { Command }
 import widgets/tooltips { Tooltips }
 import ./game
+import ./pause
 import ./pilot
 import ./sounds
 import ./views/banner { Banner }
@@ -42,7 +43,14 @@ fn run(chosen: Action) {
 // The dialog keeps the keys to itself, so any that are down would seem to stay down.
 fn show_help() {
   pilot.release_all()
+  pause.begin()
   @is_help_open = true
+}
+
+fn close_help() {
+  @is_help_open = false
+  pause.end()
+  take_the_keys()
 }
 
 // If a button kept the focus, the brake would press it again.
@@ -108,7 +116,7 @@ view Page() {
     </div>
     <Ticket/>
     if @is_help_open {
-      <Help on.close={@is_help_open = false}><shortcuts.Sheet commands={commands}/></Help>
+      <Help on.close={close_help()}><shortcuts.Sheet commands={commands}/></Help>
     }
     <Tooltips/>
   </main>

@@ -1,5 +1,6 @@
 // The game that's being played.
 import storage
+import ./pause
 import ./pilot { Control }
 import ./rules/level { Hint }
 import ./rules/levels
@@ -96,10 +97,10 @@ fn finish() {
 task fly {
   run while not @visit.is_parked()
 
-  var last_frame = await Window.next_frame()
+  var last_frame = await pause.next_frame()
   var unspent_ms = 0.0
   loop {
-    now = await Window.next_frame()
+    now = await pause.next_frame()
     unspent_ms += min(now - last_frame, longest_frame_ms)
     last_frame = now
     while unspent_ms >= tick_ms {

@@ -1,5 +1,6 @@
-import test_tabs { BrowserTab, css, role, wait }
-import ./helpers { drawn_as, hold, open_game, position }
+import random
+import test_tabs { BrowserTab, becomes_true, css, role, wait }
+import ./helpers { creep_into_first_bay, drawn_as, hold, open_game, position }
 
 with test_tabs
 
@@ -12,6 +13,40 @@ test "a ship that's coasting toward the ceiling waits while the regulations are 
   expect tab.texts(css(".speed, .scrapes")) == ["9.7 m/s", "0"]
   wait(10s)
   expect tab.texts(css(".speed, .scrapes")) == ["9.7 m/s", "0"] and position(tab) == paused_at
+}
+
+test "after the regulations, the ship hits the ceiling as it would have, unless it's braked" {
+  set_time_limit(120s)
+  unpaused = open_game()
+  hold(unpaused, "up", 1s)
+  wait(5s)
+  resting_at = position(unpaused)
+  unpaused.close()
+
+  tab = open_game()
+  hold(tab, "up", 1s)
+  pause_for(tab, 10s)
+  if each(false, true) {
+    hold(tab, "space", 5s)
+    expect tab.texts(css(".speed, .scrapes")) == ["0.0 m/s", "0"]
+  } else {
+    wait(5s)
+    expect tab.texts(css(".speed, .scrapes")) == ["0.0 m/s", "1"] and position(tab) == resting_at
+  }
+}
+
+test "time in the regulations doesn't count toward the second of stillness" {
+  set_time_limit(120s)
+  tab = open_game()
+  creep_into_first_bay(tab)
+  tab.key_down("space")
+  expect becomes_true(1s, () => tab.is_visible("Hold it there…"))
+  wait(500ms)
+  pause_for(tab, 10s)
+  wait(400ms)
+  expect not tab.is_visible("Next garage") and tab.stored(:local, "progress") is none
+  wait(100ms)
+  expect tab.is_visible("Next garage") and tab.stored(:local, "progress") is not none
 }
 
 // All that shows of a visit.
@@ -29,21 +64,28 @@ fn pause_for(tab: BrowserTab, time: Duration) {
 }
 
 type Key = up | left | down | right | space | v
-type Milliseconds = Int where 0 <= it < 600
-type Frames = Int where 0 <= it <= 20
 
 // A key is held for a while, and the game is paused partway through that.
-data Leg { held: Key, before: Milliseconds, pause: Frames, after: Milliseconds }
-type Trip = List<Leg> where it.size <= 4
+data Leg { held: Key, before: Duration, pause: Duration, after: Duration }
 
-// The pauses last for whole frames, so that both flights read the keys at the same moments.
-fn readings(trip: Trip, has_pauses: Bool) -> List<List<Text>> {
+// The pauses last for whole frames, so that a flight without them reads the keys at the same times.
+fn random_trip(seed: Int) -> List<Leg> {
+  var rng = random.new(seed)
+  rng.sample(Key.all, Key.all.size).map(held => Leg {
+    held,
+    before: rng.below(600) * 1ms,
+    pause: rng.below(21) * 50ms,
+    after: rng.below(600) * 1ms,
+  })
+}
+
+fn readings(trip: [Leg], has_pauses: Bool) -> List<List<Text>> {
   tab = open_game()
   var seen = List<List<Text>>()
   for leg in trip {
-    hold(tab, leg.held.name, leg.before * 1ms)
-    if has_pauses { pause_for(tab, leg.pause * 50ms) }
-    if leg.held == :v { wait(leg.after * 1ms) } else { hold(tab, leg.held.name, leg.after * 1ms) }
+    hold(tab, leg.held.name, leg.before)
+    if has_pauses { pause_for(tab, leg.pause) }
+    if leg.held == :v { wait(leg.after) } else { hold(tab, leg.held.name, leg.after) }
     seen.push(reading(tab))
   }
 
@@ -51,10 +93,9 @@ fn readings(trip: Trip, has_pauses: Bool) -> List<List<Text>> {
   seen
 }
 
-test "the same controls for the same flying time give the same visit, with pauses or without" (
-  trip: Trip,
-) {
+test "the same controls for the same flying time give the same visit, with pauses or without" {
   set_time_limit(120s)
+  trip = random_trip(each(0..8))
   expect readings(trip, true) == readings(trip, false)
 }
 

@@ -1,5 +1,6 @@
 // The whole garage, with the ship in it.
 import ../game
+import ../pause
 import ../rules/bay { Bay }
 import ../rules/gate { Gate }
 import ../rules/pose { Bulk, Pose }
@@ -24,6 +25,7 @@ pub view Stage() {
   <svg
     class="stage"
     class.inside={@bay.holds(@ship)}
+    class.paused={pause.is_on}
     viewBox="0 0 800 500"
     role="img"
     aria-label="The garage"
