@@ -9,12 +9,14 @@ import ./sounds
 import ./views/banner { Banner }
 import ./views/desk { Desk }
 import ./views/help { Help }
+import ./views/nights { Nights }
 import ./views/pad { Pad }
 import ./views/picker { Picker }
 import ./views/receipt { Ticket }
 import ./views/stage { Stage }
 
 type Action = restart | hint | valet | next | sound | help
+type Dialog = help | nights
 
 const commands: List<Command<Action>> = [
   Command { id: :restart, label: "Start this garage again", keys: "r" },
@@ -26,7 +28,7 @@ const commands: List<Command<Action>> = [
 ]
 
 var listener = shortcuts.Listener()
-var is_help_open = false
+var dialog: Dialog? = none
 
 fn run(chosen: Action) {
   take_the_keys()
@@ -36,21 +38,26 @@ fn run(chosen: Action) {
     :valet => game.call_valet()
     :next => if game.visit.is_parked() { game.open_next() }
     :sound => sounds.toggle()
-    :help => show_help()
+    :help => show(:help)
   }
 }
 
-// The dialog keeps the keys to itself, so any that are down would seem to stay down.
-fn show_help() {
+// A dialog keeps the keys to itself, so any that are down would seem to stay down.
+fn show(chosen: Dialog) {
   pilot.release_all()
   pause.begin()
-  @is_help_open = true
+  @dialog = chosen
 }
 
-fn close_help() {
-  @is_help_open = false
+fn back_to_game() {
+  @dialog = none
   pause.end()
   take_the_keys()
+}
+
+fn open_garage(number: Int) {
+  back_to_game()
+  game.open(number)
 }
 
 // If a button kept the focus, the brake would press it again.
@@ -83,12 +90,7 @@ view Page() {
   >
     <header>
       <h1>"An Unusual Parking Request"</h1>
-      <Picker
-        on.pick={
-          game.open(value)
-          take_the_keys()
-        }
-      />
+      <Picker on.pick={open_garage(value)} on.nights={show(:nights)}/>
       <div class="tools">
         <Tool does={:restart} name="Restart"><Icon name={icons.undo_2}/></Tool>
         <Tool does={:hint} name="Hint"><Icon name={icons.lightbulb}/></Tool>
@@ -115,8 +117,10 @@ view Page() {
       </Desk>
     </div>
     <Ticket/>
-    if @is_help_open {
-      <Help on.close={close_help()}><shortcuts.Sheet commands={commands}/></Help>
+    if @dialog is some(:help) {
+      <Help on.close={back_to_game()}><shortcuts.Sheet commands={commands}/></Help>
+    } else if @dialog is some(:nights) {
+      <Nights on.pick={open_garage(value)} on.close={back_to_game()}/>
     }
     <Tooltips/>
   </main>

@@ -1,6 +1,7 @@
 import test_tabs { becomes_true, css, role, wait }
 import ./helpers {
-  creep_into_first_bay, drawn_as, hold, hold_until, open_game, park_in_first_garage, position,
+  creep_into_first_bay, drawn_as, hold, hold_until, open_game, open_new_night, park_in_first_garage,
+  position,
 }
 import ./rules/night_shift
 
@@ -91,7 +92,7 @@ test "the hint follows the ship forward, and back again" {
 test "on the night shift, each hint circles the mouth that the valet then takes" {
   set_time_limit(120s)
   tab = open_game()
-  tab.click("Night shift")
+  open_new_night(tab)
   tab.press("v")
   for index, gate in night_shift.level(1).bay.route {
     tab.press("h")
@@ -167,13 +168,13 @@ test "choosing another garage sends the valet away" {
   expect position(tab) == (22.0, 26.0)
 }
 
-test "the moon gives one night after another, and skips those that are done" {
+test "the moon gives one new night after another, and skips those that are done" {
   set_time_limit(120s)
   tab = open_game()
   tab.store(:local, "progress", `{"parkings": [{"level": 9, "stamps": []}]}`)
-  tab.click("Night shift")
+  open_new_night(tab)
   expect tab.texts(css("h2")) == ["Night Shift 1"] and tab.count(css(".mouth")) == 8
-  tab.click("Night shift")
+  open_new_night(tab)
   expect tab.texts(css("h2")) == ["Night Shift 3"]
 }
 

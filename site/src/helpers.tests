@@ -9,6 +9,11 @@ pub fn open_game() -> BrowserTab {
   tab
 }
 
+pub fn open_new_night(tab: BrowserTab) {
+  tab.click("Night shift")
+  tab.click("New night")
+}
+
 pub fn hold(tab: BrowserTab, key: Str, time: Duration) {
   tab.key_down(key)
   wait(time)

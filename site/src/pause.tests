@@ -49,15 +49,27 @@ test "time in the regulations doesn't count toward the second of stillness" {
   expect tab.is_visible("Next garage") and tab.stored(:local, "progress") is not none
 }
 
+test "the valet waits for the list of nights, and then carries on" {
+  set_time_limit(120s)
+  tab = open_game()
+  tab.press("v")
+  wait(1s)
+  pause_for(tab, 30s, "Night shift")
+  expect tab.is_visible("None yet")
+  expect becomes_true(20s, () => tab.is_visible("Valet parked"))
+  expect tab.texts(css(".log b")) == ["A", "B"] and tab.count(css(".earned, .won")) == 0
+  expect tab.stored(:local, "progress") is none
+}
+
 // All that shows of a visit.
 fn reading(tab: BrowserTab) -> List<Text> {
   [drawn_as(tab, ".ship")] + tab.texts(css(".ticket, .remark"))
 }
 
 // Nothing may change for as long as the dialog is open.
-fn pause_for(tab: BrowserTab, time: Duration) {
+fn pause_for(tab: BrowserTab, time: Duration, button: Str = "Help") {
   before = reading(tab)
-  tab.click("Help")
+  tab.click(button)
   wait(time)
   expect tab.is_visible(role(:dialog)) and reading(tab) == before
   tab.press("escape")
@@ -66,7 +78,7 @@ fn pause_for(tab: BrowserTab, time: Duration) {
 type Key = up | left | down | right | space | v
 
 // A key is held for a while, and the game is paused partway through that.
-data Leg { held: Key, before: Duration, pause: Duration, after: Duration }
+data Leg { held: Key, before: Duration, button: Text, pause: Duration, after: Duration }
 
 // The pauses last for whole frames, so that a flight without them reads the keys at the same times.
 fn random_trip(seed: Int) -> List<Leg> {
@@ -74,6 +86,7 @@ fn random_trip(seed: Int) -> List<Leg> {
   rng.sample(Key.all, Key.all.size).map(held => Leg {
     held,
     before: rng.below(600) * 1ms,
+    button: if rng.chance(0.5) { "Help" } else { "Night shift" },
     pause: rng.below(21) * 50ms,
     after: rng.below(600) * 1ms,
   })
@@ -84,7 +97,7 @@ fn readings(trip: [Leg], has_pauses: Bool) -> List<List<Text>> {
   var seen = List<List<Text>>()
   for leg in trip {
     hold(tab, leg.held.name, leg.before)
-    if has_pauses { pause_for(tab, leg.pause) }
+    if has_pauses { pause_for(tab, leg.pause, leg.button) }
     if leg.held == :v { wait(leg.after) } else { hold(tab, leg.held.name, leg.after) }
     seen.push(reading(tab))
   }

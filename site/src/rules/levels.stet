@@ -20,10 +20,17 @@ pub const day_shift: List<Level> = [
 
 // Levels are numbered from 0, and the night shift goes on from where the day shift ends.
 pub fn numbered(number: Int) -> Level {
-  if is_night(number) { night_shift.level(number - day_shift.size + 1) } else { day_shift[number] }
+  if is_night(number) { night_shift.level(night_of(number)) } else { day_shift[number] }
+}
+
+// This doesn't make the garage, which would be slow for a long list of nights.
+pub fn title_of(number: Int) -> Text {
+  if is_night(number) { night_shift.title(night_of(number)) } else { day_shift[number].title }
 }
 
 pub fn is_night(number: Int) -> Bool { number >= day_shift.size }
+
+fn night_of(number: Int) -> Int { number - day_shift.size + 1 }
 
 fn at(x: Int, y: Int) -> Point { Point { x, y } }
 

@@ -34,6 +34,8 @@ pub fn level(night: Int) -> Level {
   }
 }
 
+pub fn title(night: Int) -> Text { "Night Shift {night}" }
+
 fn attempt(edit rng: Rng, night: Int) -> Level? {
   [entrance, bay_at] = rng.sample(rooms, 2) else panic("there are four rooms")
   var places = rooms.flat_map(room => Direction.all.map(facing => place_in(room, facing)))
@@ -57,7 +59,7 @@ fn attempt(edit rng: Rng, night: Int) -> Level? {
   plans = chart.plans(garage, Spot { pose: Pose {}, at: entrance }, bay_at)
   plan = try plans.last_where(is_a_good_puzzle)
   bay = try Bay.along(Pose {}, plan.route(), bay_at)
-  Level { title: "Night Shift {night}", memo: memos[night % memos.size], garage, entrance, bay }
+  Level { title: title(night), memo: memos[night % memos.size], garage, entrance, bay }
 }
 
 fn is_a_good_puzzle(plan: Plan) -> Bool {

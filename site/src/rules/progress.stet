@@ -22,6 +22,41 @@ pub fn Progress.first_unparked(self, from: Int) -> Int {
   level
 }
 
+// All the attempts at each level from `first` on, as one entry for the level.
+pub fn Progress.summary_from(self, first: Int) -> List<Parking> {
+  // No level that's been parked is out of reach, and no other is listed.
+  claim every level: Int {
+    result.any(it => it.level == level) == (level >= first and @has_parked(level))
+  }
+
+  claim every later in 0..result.size {
+    every earlier in 0..later { result[earlier].level < result[later].level }
+  }
+
+  claim every entry in result {
+    every stamp: Stamp { entry.stamps.has(stamp) == @has_stamp(entry.level, stamp) }
+  }
+
+  var levels = List<Int>()
+  for at, parking in @parkings {
+    invariant every level: Int {
+      levels.has(level) == (level >= first and @parkings[..at].any(it => it.level == level))
+    }
+
+    invariant every later in 0..levels.size {
+      every earlier in 0..later { levels[earlier] != levels[later] }
+    }
+
+    if parking.level >= first and not levels.has(parking.level) { levels.push(parking.level) }
+  }
+
+  levels.sort()
+  levels.map(level => Parking {
+    level,
+    stamps: Stamp.all.filter(stamp => @has_stamp(level, stamp)),
+  })
+}
+
 pub fn Progress.record(edit self, level: Int, stamps: [Stamp]) {
   claim @has_parked(level) and every stamp in stamps { @has_stamp(level, stamp) }
 

@@ -1,15 +1,23 @@
 import json
 import random
-import test_tabs { BrowserTab, css }
-import ../helpers { open_game, position }
+import test_tabs { BrowserTab, css, open_blank_tab, wait }
+import ../helpers { hold, hold_until, open_game, position, stop }
 import ../rules/night_shift
-import ../rules/progress { Parking }
+import ../rules/progress { Parking, Progress }
 import ../rules/ticket { Stamp }
 import ../words { stamp_name }
 
 with test_tabs
 
+const no_nights_yet = "Nights that you've parked will appear here, with their stamps."
+
 // Levels are saved by their numbers, in which the first night is 8.
+const out_of_order = """
+  \{"level": 17, "stamps": []},
+  \{"level": 9, "stamps": ["direct"]},
+  \{"level": 9, "stamps": ["spotless"]}
+  """
+
 fn open_list(parkings: Str) -> BrowserTab {
   tab = open_game()
   tab.store(:local, "progress", "\{\"parkings\": [{parkings}]}")
@@ -68,4 +76,113 @@ test "whatever is saved, each parked night is listed once with its stamps, and o
   }
 
   expect tab.stored(:local, "progress") == saved
+}
+
+test "with nothing saved, there's only a new night, and opening it doesn't list it" {
+  set_time_limit(120s)
+  tab = open_game()
+  for night in 1..=3 {
+    tab.click("Night shift")
+    expect entries(tab) == ["New night"] and tab.is_visible(no_nights_yet)
+    tab.click("New night")
+    expect tab.texts(css("h2")) == ["Night Shift {night}"]
+  }
+
+  expect tab.stored(:local, "progress") is none
+}
+
+test "attempts at a night are merged, nights are in order, and a picked one flies at once" {
+  set_time_limit(120s)
+  tab = open_list(out_of_order)
+  expect entries(tab) == ["New night", "Night Shift 2 No detours No scrapes", "Night Shift 10"]
+  expect not tab.is_visible(no_nights_yet)
+  pick(tab, "Night Shift 2")
+  expect tab.is_focused(css("main"))
+  entrance = position(tab)
+  hold(tab, "right", 300ms)
+  expect position(tab).0 > entrance.0
+}
+
+// Flies the three gates of Night Shift 2 to its bay at (60 m, 12 m), hitting a car after the first.
+fn park_second_night_with_a_scrape(tab: BrowserTab) {
+  hold_until(tab, "down", () => tab.texts(css(".scrapes")) == ["1"])
+  hold_until(tab, "up", () => position(tab).1 < 37.0)
+  stop(tab)
+  hold_until(tab, "right", () => position(tab).0 > 50.0 and position(tab).1 < 37.5)
+  stop(tab)
+  hold_until(tab, "down", () => position(tab).1 < 20.0 and position(tab).0 < 62.0)
+  tab.key_down("space")
+  hold_until(tab, "down", () => position(tab).0 < 60.1)
+  hold_until(tab, "right", () => position(tab).1 < 11.8)
+  hold_until(tab, "left", () => position(tab).1 > 11.9)
+  wait(2s)
+  tab.key_up("space")
+}
+
+test "a night that's parked again gains the stamps that it earns, and keeps those that it doesn't" {
+  set_time_limit(120s)
+  tab = open_list(out_of_order)
+  pick(tab, "Night Shift 2")
+  park_second_night_with_a_scrape(tab)
+  expect tab.texts(css(".banner .won")) == ["No detours", "Well centered"]
+  tab.click("Night shift")
+  expect entries(tab)
+    == ["New night", "Night Shift 2 No detours No scrapes Well centered", "Night Shift 10"]
+
+  // The flight ends when a ship parks, and has to begin again.
+  pick(tab, "Night Shift 2")
+  hold(tab, "right", 1s)
+  expect position(tab).0 > 22.0
+}
+
+test "picking the night that's being flown goes back to its entrance" {
+  set_time_limit(120s)
+  tab = open_list(out_of_order)
+  pick(tab, "Night Shift 10")
+  entrance = position(tab)
+  tab.press("v")
+  wait(1s)
+  expect position(tab) != entrance
+  tab.click("Night shift")
+  expect tab.texts(css("dialog [aria-current=true]")) == ["Night Shift 10"]
+  pick(tab, "Night Shift 10")
+  wait(1s)
+  expect position(tab) == entrance
+}
+
+test "a night that another tab parks appears in the open list" {
+  tab = open_list("")
+  tab.store(:local, "progress", `{"parkings": [{"level": 10, "stamps": ["spotless"]}]}`)
+  expect entries(tab) == ["New night", "Night Shift 3 No scrapes"]
+}
+
+test "on a phone, a long list opens at its top, fits the screen and scrolls to its end" {
+  set_time_limit(120s)
+  (width, height) = each((390, 800), (844, 390))
+  tab = open_blank_tab()
+  tab.add_touch_screen()
+  tab.resize(width, height)
+  tab.visit("/")
+  tab.set_frame_rate(5)
+  parkings = List.filled_by(300, night => Parking { level: night + 8, stamps: Stamp.all })
+  tab.store(:local, "progress", json.encode(Progress { parkings }))
+  tab.tap("Night shift")
+  wait(1s)
+  for target in [css("dialog h2"), "New night", "Close"] {
+    box = tab.bounding_box(target)
+    expect box.y >= 0.0 and box.y + box.height <= F64(height)
+  }
+
+  list = tab.bounding_box(css("dialog ul"))
+  expect tab.bounding_box("New night").y == list.y
+  expect list.x >= 0.0 and list.x + list.width <= F64(width)
+  expect not tab.overflows_horizontally(css("dialog ul"))
+
+  tab.scroll_by(css("dialog ul"), 0.0, 30_000.0)
+  wait(1s)
+  last = css("dialog li:last-child button")
+  box = tab.bounding_box(last)
+  expect box.y >= list.y and box.y + box.height <= list.y + list.height + 1.0
+  tab.tap(last)
+  expect tab.texts(css("h2")) == ["Night Shift 300"]
 }

@@ -1,13 +1,10 @@
-// A button for each garage, with a pip for each stamp that it has earned.
+// A button for each day garage, with a pip for each stamp that it has earned, and then the moon.
 import icons { Icon }
 import ../game
 import ../rules/levels { day_shift, is_night }
 import ../rules/ticket { Stamp }
 
-pub view Picker(on.pick: Int) {
-  // The moon always leads on to a night that hasn't been parked.
-  live next_night = game.progress.first_unparked(max(game.number + 1, day_shift.size))
-
+pub view Picker(on.pick: Int, on.nights) {
   <nav class="picker" aria-label="Garages">
     for index, level in day_shift key index {
       stamps = Stamp.all.count(stamp => game.progress.has_stamp(index, stamp))
@@ -31,8 +28,9 @@ pub view Picker(on.pick: Int) {
       class="plain"
       aria-label="Night shift"
       aria-current={if is_night(game.number) { "true" } else { "false" }}
-      data-tip="Night shift: a new garage each time"
-      on.click={on.pick(@next_night)}
+      aria-haspopup="dialog"
+      data-tip="Night shift: a new garage, or one that you've parked"
+      on.click={on.nights()}
     >
       <Icon name={icons.moon_star}/>
     </button>
