@@ -9,6 +9,7 @@ import ../words { stamp_name }
 
 with test_tabs
 
+const last_entry = "dialog li:last-child button"
 const no_nights_yet = "Nights that you've parked will appear here, with their stamps."
 
 // Levels are saved by their numbers, in which the first night is 8.
@@ -150,6 +151,38 @@ test "picking the night that's being flown goes back to its entrance" {
   expect position(tab) == entrance
 }
 
+test "the keyboard alone opens the list, moves through it, and picks a night or closes it" {
+  (keys, title) = each(
+    ("tab enter", "Night Shift 1"),
+    ("down down enter", "Night Shift 2"),
+    ("tab tab down down space", "Night Shift 10"),
+    ("end up enter", "Night Shift 2"),
+    ("end home enter", "Night Shift 1"),
+    ("enter space down escape", "Visitor Parking"),
+    ("end tab enter", "Visitor Parking"),
+  )
+  tab = open_list(out_of_order)
+  tab.click("Close")
+  tab.press_in("Night shift", "enter")
+  for key in keys.words() { tab.press(key) }
+  expect tab.texts(css("h2")) == [title] and tab.is_focused(css("main"))
+}
+
+test "the list scrolls to the entry that the keys have reached" {
+  set_time_limit(120s)
+  parkings = List.filled_by(40, night => Parking { level: night + 8, stamps: [] })
+  tab = open_list(parkings.map(it => json.encode(it)).join(","))
+  expect not is_in_view(tab, last_entry)
+  tab.press("end")
+  wait(1s)
+  expect is_in_view(tab, last_entry)
+}
+
+fn is_in_view(tab: BrowserTab, entry: Str) -> Bool {
+  (list, box) = (tab.bounding_box(css("dialog ul")), tab.bounding_box(css(entry)))
+  box.y >= list.y and box.y + box.height <= list.y + list.height + 1.0
+}
+
 test "a night that another tab parks appears in the open list" {
   tab = open_list("")
   tab.store(:local, "progress", `{"parkings": [{"level": 10, "stamps": ["spotless"]}]}`)
@@ -180,9 +213,7 @@ test "on a phone, a long list opens at its top, fits the screen and scrolls to i
 
   tab.scroll_by(css("dialog ul"), 0.0, 30_000.0)
   wait(1s)
-  last = css("dialog li:last-child button")
-  box = tab.bounding_box(last)
-  expect box.y >= list.y and box.y + box.height <= list.y + list.height + 1.0
-  tab.tap(last)
+  expect is_in_view(tab, last_entry)
+  tab.tap(css(last_entry))
   expect tab.texts(css("h2")) == ["Night Shift 300"]
 }
