@@ -38,6 +38,17 @@ test "restarting partway through a gate puts everything back" {
   expect tab.has_text(role(:status), "Your bay is downstairs.")
 }
 
+test "Backspace restarts, once however long it's held" {
+  set_time_limit(120s)
+  tab = open_game()
+  hold_until(tab, "right", () => tab.count(css(".log li")) == 1)
+  tab.key_down("backspace")
+  expect position(tab) == (24.0, 12.0) and tab.is_visible("None yet")
+  hold(tab, "right", 1s)
+  tab.key_repeat("backspace")
+  expect position(tab).0 > 26.0
+}
+
 test "after a click on a button, Space is the brake and doesn't press it again" {
   tab = open_game()
   tab.click("2. Compacts Only")
