@@ -141,6 +141,18 @@ test "a shortcut's key does nothing more as it repeats" {
   expect tab.screen() == before
 }
 
+// A flying key's place wins over a shortcut's letter, and a layout can put any character there.
+test "the regulations list a key that restarts, and that no layout can take for flying" {
+  keys = commands.filter(it => it.id == :restart).map(it => it.keys)
+  spare = keys.first_where(key => key.char_count() > 1) else panic("each is a character")
+  tab = open_game()
+  hold(tab, "right", 1s)
+  tab.press(spare)
+  expect position(tab) == (24.0, 12.0)
+  tab.click("Help")
+  expect tab.texts(css("dialog kbd.shortcut")).any(shown => shown.lower_ascii() == spare)
+}
+
 test "a gate is taken with the sound on" {
   set_time_limit(120s)
   tab = open_tab("/")
