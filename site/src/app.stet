@@ -20,6 +20,7 @@ type Dialog = help | nights
 
 const commands: List<Command<Action>> = [
   Command { id: :restart, label: "Start this garage again", keys: "r" },
+  Command { id: :restart, label: "Start again, on any keyboard layout", keys: "backspace" },
   Command { id: :hint, label: "Ask which gate to take next", keys: "h" },
   Command { id: :valet, label: "Watch the valet do it from the start", keys: "v" },
   Command { id: :next, label: "Go on, once you've parked", keys: "enter" },

@@ -61,6 +61,23 @@ test "the valet waits for the list of nights, and then carries on" {
   expect tab.stored(:local, "progress") is none
 }
 
+test "no key reaches the game from a dialog, wherever Tab has left the focus" {
+  set_time_limit(120s)
+  tab = open_game()
+  tab.press("v")
+  wait(1s)
+  tab.click(each("Help", "Night shift"))
+
+  // Measuring moves this test to Chromium, where Tab can go past a dialog's last control.
+  expect tab.bounding_box(role(:dialog)).height > 0.0
+  before = tab.screen()
+  for _ in 0..4 {
+    for key in ["backspace", "r", "h", "m", "?", "left"] { tab.press(key) }
+    expect tab.screen() == before
+    tab.press("tab")
+  }
+}
+
 // All that shows of a visit.
 fn reading(tab: BrowserTab) -> List<Text> {
   [drawn_as(tab, ".ship")] + tab.texts(css(".ticket, .remark"))
