@@ -1,4 +1,4 @@
-import test_tabs { css, open_tab, role, wait }
+import test_tabs { becomes_true, css, open_tab, role, wait }
 import ./helpers { drawn_as, hold, hold_until, open_game, park_in_first_garage, position, stop }
 
 with test_tabs
@@ -93,6 +93,25 @@ test "opening the regulations lets go of the keys, and closing them gives the ke
   expect position(tab).0 < 26.0 and not tab.is_visible(role(:dialog))
   hold(tab, "left", 1s)
   expect position(tab).0 < 23.0
+}
+
+test "a glancing blow at 13 m/s is no scrape, and the regulations say so" {
+  set_time_limit(120s)
+  tab = open_game()
+  tab.key_down("right")
+  wait(1s)
+  hold(tab, "up", 750ms)
+
+  // The ceiling stops the ship's center at 4.2 m, and it then drifts back down.
+  expect becomes_true(2s, () => position(tab).1 < 4.3)
+  highest = position(tab).1
+  wait(300ms)
+  expect position(tab).1 > highest
+  expect tab.texts(css(".speed"))[0].starts_with("13.") and tab.texts(css(".scrapes")) == ["0"]
+
+  tab.click("Help")
+  expect tab.has_text(role(:dialog), "Hit nothing while moving toward it at more than 3 m/s.")
+  expect tab.has_text(role(:dialog), "Speed along a wall doesn't count.")
 }
 
 test "on a phone that's on its side, the regulations open at their heading" {
