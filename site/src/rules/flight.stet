@@ -126,7 +126,7 @@ spec fn speed_after(move: Move, speed: Int) -> Int {
   if move.is_blocked { -speed / 4 } else { speed }
 }
 
-// A scrape is hitting something at more than 3 m/s.
+// A scrape is hitting something while moving toward it at more than 3 m/s.
 spec fn scrapes_from(move: Move, speed: Int) -> Int {
   if move.is_blocked and speed.abs() > 3 * move.ship.pose.bulk.steps_per_meter { 1 } else { 0 }
 }

@@ -16,7 +16,7 @@ table effect(change: Change) -> Str {
 
 table condition(stamp: Stamp) -> Str {
   :direct   => "Take no more gates than par."
-  :spotless => "Hit nothing at more than 3 m/s."
+  :spotless => "Hit nothing while moving toward it at more than 3 m/s. Speed along a wall doesn't count."
   :centered => "Leave at least half the margin on every side."
 }
 
@@ -39,7 +39,7 @@ pub view Help(children: view(), on.close) {
       }
     </ul>
     <h3>"Stamps"</h3>
-    <ul>
+    <ul class="conditions">
       for stamp in Stamp.all { <li><b>"{stamp_name(stamp)}."</b>{condition(stamp)}</li> }
     </ul>
     <h3 class="wide-only">"Keys"</h3>
