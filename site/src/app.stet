@@ -6,6 +6,7 @@ import ./game
 import ./pause
 import ./pilot
 import ./sounds
+import ./speaker { BrowserSpeaker, Speaker }
 import ./views/banner { Banner }
 import ./views/desk { Desk }
 import ./views/help { Help }
@@ -14,6 +15,8 @@ import ./views/pad { Pad }
 import ./views/picker { Picker }
 import ./views/receipt { Ticket }
 import ./views/stage { Stage }
+
+with Speaker = BrowserSpeaker {}
 
 type Action = restart | hint | valet | next | sound | help
 type Dialog = help | nights
