@@ -23,3 +23,10 @@ test "a scrape makes a sound, unless it's muted" {
   hold(tab, "up", 1500ms)
   expect Speaker.tunes == if is_muting { 0 } else { 1 }
 }
+
+test "the sound is started by the press of a key, before there's a note to play" {
+  tab = open_with_sound()
+  expect Speaker.wakes == 0
+  tab.key_down("right")
+  expect Speaker.wakes > 0 and Speaker.tunes == 0
+}
