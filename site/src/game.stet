@@ -9,6 +9,7 @@ import ./rules/thrusters { Controls, ticks_per_second }
 import ./rules/ticket { Stamp, has_earned }
 import ./rules/valet { Valet }
 import ./sounds
+import ./speaker { Speaker }
 
 const tick_ms = 1000.0 / F64(ticks_per_second)
 
@@ -66,6 +67,9 @@ pub fn touch(source: Str, control: Control) {
 }
 
 fn tick() {
+  // A tick is no press or touch, so a browser may refuse to start the sound in one.
+  claim never uses Speaker.wake
+
   if @visit.is_parked() { return }
   @controls = if edit @valet is some(driver) { driver.steer(@visit.flight) } else { pilot.controls }
   gates_before = @visit.flight.gates_taken.size
