@@ -44,6 +44,9 @@ fn run(chosen: Action) {
     :sound => sounds.toggle()
     :help => show(:help)
   }
+
+  // This comes last, since the press may have been to mute the sound or unmute it.
+  sounds.wake()
 }
 
 // A dialog keeps the keys to itself, so any that are down would seem to stay down.
@@ -56,6 +59,7 @@ fn show(chosen: Dialog) {
 fn back_to_game() {
   @dialog = none
   pause.end()
+  sounds.wake()
   take_the_keys()
 }
 
@@ -77,6 +81,7 @@ fn press(event: KeyEvent) {
   if pilot.control_for(event.code) is some(control) {
     event.prevent_default()
     game.touch(event.code, control)
+    sounds.wake()
     take_the_keys()
   } else if not event.repeat and @listener.press(event, commands) is some(chosen) {
     run(chosen)
@@ -105,7 +110,8 @@ view Page() {
         </Tool>
       </div>
     </header>
-    <div class="play">
+    // Some browsers let a finger start the sound only as it lifts.
+    <div class="play" on.pointerdown={sounds.wake()} on.pointerup={sounds.wake()}>
       <div class="window">
         <Stage/>
         if game.visit.is_parked() { <Banner/> }

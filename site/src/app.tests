@@ -1,5 +1,7 @@
 import test_tabs { becomes_true, css, open_tab, role, wait }
-import ./helpers { drawn_as, hold, hold_until, open_game, park_in_first_garage, position, stop }
+import ./helpers {
+  FakeSpeaker, drawn_as, hold, hold_until, open_game, park_in_first_garage, position, stop,
+}
 
 with test_tabs
 
@@ -131,7 +133,7 @@ test "the keyboard alone opens and closes the regulations" {
   expect not tab.is_visible(role(:dialog)) and tab.is_focused(css("main"))
 }
 
-test "the sound stays off after a reload" {
+test "the sound stays off after a reload" with Speaker = FakeSpeaker {} {
   tab = open_tab("/")
   tab.click("Mute")
   tab.reload()
@@ -146,7 +148,7 @@ test "holding M down mutes once" {
   expect tab.is_visible("Unmute")
 }
 
-test "a shortcut's key does nothing more as it repeats" {
+test "a shortcut's key does nothing more as it repeats" with Speaker = FakeSpeaker {} {
   set_time_limit(120s)
   key = commands[each(0..commands.size)].keys
   tab = open_game()

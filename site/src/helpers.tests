@@ -1,5 +1,13 @@
 // Helpers for the page tests, which fly the ship by its keys and watch where it's drawn.
 import test_tabs { BrowserTab, css, open_tab, wait }
+import ./speaker { Speaker }
+
+pub data FakeSpeaker { wakes: Int = 0, tunes: Int = 0 }
+
+pub FakeSpeaker is Speaker {
+  fn wake(edit self) { @wakes += 1 }
+  fn play(edit self, _frequencies: [F64]) { @tunes += 1 }
+}
 
 // Fewer frames make a test quicker, and the flight is the same. Sound would need Chromium.
 pub fn open_game() -> BrowserTab {

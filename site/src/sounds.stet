@@ -8,6 +8,11 @@ pub live is_muted = @muted.value
 
 pub fn toggle() { @muted.set(not @is_muted) }
 
+// Call this during the player's own press or touch.
+pub fn wake() {
+  if not @is_muted { Speaker.wake() }
+}
+
 pub fn gate(change: Change) {
   match change {
     :mirror => play([523.3, 659.3, 523.3])
@@ -23,7 +28,5 @@ pub fn scrape() { play([92.5]) }
 pub fn parked() { play([392.0, 523.3, 659.3, 784.0, 1046.5]) }
 
 fn play(frequencies: [F64]) {
-  if @is_muted { return }
-  Speaker.wake()
-  Speaker.play(frequencies)
+  if not @is_muted { Speaker.play(frequencies) }
 }

@@ -1,12 +1,5 @@
 import test_tabs { BrowserTab, open_tab, wait }
-import ./helpers { hold }
-
-type FakeSpeaker { wakes: Int = 0, tunes: Int = 0 }
-
-FakeSpeaker is Speaker {
-  fn wake(edit self) { @wakes += 1 }
-  fn play(edit self, _frequencies: [F64]) { @tunes += 1 }
-}
+import ./helpers { FakeSpeaker, hold }
 
 with test_tabs, Speaker = FakeSpeaker {}
 
@@ -31,7 +24,7 @@ test "the sound is started by the press of a key, before there's a note to play"
   expect Speaker.wakes > 0 and Speaker.tunes == 0
 }
 
-type Press = flying_key | shortcut | button | pad_down | pad_up | leaving_a_dialog
+type Press = flying_key | shortcut | button | garage | pad_down | pad_up | leaving_a_dialog
 
 // A phone puts the sound to sleep for a call, so it isn't only the first press that matters.
 test "each kind of press wakes the sound unless it's muted, and the flight never does" {
@@ -48,6 +41,7 @@ test "each kind of press wakes the sound unless it's muted, and the flight never
     :flying_key => tab.key_down("up")
     :shortcut => tab.key_down("v")
     :button => tab.click("Valet")
+    :garage => tab.click("2. Compacts Only")
     :pad_down => tab.fire_event("Up thruster", "pointerdown")
     :pad_up => tab.fire_event("Brake", "pointerup")
     :leaving_a_dialog => tab.click("Understood")

@@ -2,7 +2,7 @@
 import browser
 
 pub port Speaker {
-  // A browser may allow this only during a key press or a touch.
+  // Starts the sound, or wakes it. A browser may allow that only during a key press or a touch.
   wake()
   play(frequencies: [F64])
 }
@@ -11,8 +11,16 @@ pub data BrowserSpeaker {}
 
 var audio: AudioContext? = none
 
-fn start_audio() {
+// A request that the browser doesn't allow is left waiting, so each press makes its own.
+action start_audio() {
+  overlap if running
+
   if @audio is none and window.supports("AudioContext") { @audio = AudioContext() }
+  context = @audio else return
+  if context.state is :running { return }
+
+  // If the device is busy, the game goes on in silence until the next press.
+  await context.resume() catch _ { return }
 }
 
 pub BrowserSpeaker is Speaker {
@@ -20,6 +28,9 @@ pub BrowserSpeaker is Speaker {
 
   fn play(self, frequencies: [F64]) {
     context = speaker.audio else return
+
+    // Notes that were queued while it slept would all sound together when it woke.
+    if context.state is not :running { return }
     for index, frequency in frequencies {
       start = context.current_time + 0.09 * F64(index)
       tone = OscillatorNode(context, frequency: frequency, type: :triangle)
