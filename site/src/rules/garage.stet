@@ -1,6 +1,7 @@
 // A garage's walls and gates, and where among them a ship has room.
 import ./gate { Gate }
 import ./plane { Point, Rect, meter }
+import ./pose { Pose, footprints }
 import ./room {
   are_exclusive, has_speck, is_air, is_all_air, is_partway_into, is_wholly_in_air, shows_at,
   shows_in_air,
@@ -54,10 +55,18 @@ pub fn Garage.new(blocks: [Block], gates: [Gate]) -> Garage {
   Garage { blocks, gates: both_ways }
 }
 
-fn are_apart(a: Gate, b: Gate) -> Bool {
-  claim if result { are_exclusive(a, b) }
+// This goes by the mouths alone, whatever walls are between them.
+pub fn are_apart(a: Gate, b: Gate) -> Bool {
+  claim result == are_exclusive(a, b)
 
-  not a.entry.porch().overlaps(b.entry.porch())
+  footprints.all(pose => are_apart_for(a, b, pose))
+}
+
+fn are_apart_for(a: Gate, b: Gate, pose: Pose) -> Bool {
+  if pose.after(a.change) is none or pose.after(b.change) is none { return true }
+  first = a.entry.porch(pose) else return true
+  second = b.entry.porch(pose) else return true
+  not first.meets(second)
 }
 
 pub fn Garage.is_open(self, box: Rect) -> Bool {

@@ -33,14 +33,15 @@ pub fn Mouth.front_of(self, box: Rect) -> Rect {
   }
 }
 
-// The center of any ship that's partway in is inside this. No nose is 7 m long, and every ship
-// reaches more than a meter to each side.
-pub fn Mouth.porch(self) -> Rect {
-  side = @width * (meter / 2) - meter
-  across = if @facing.is_sideways() { Point { y: side } } else { Point { x: side } }
-  near = @center().minus(@facing.by(1)).minus(across)
-  far = @center().plus(@facing.by(7 * meter)).plus(across)
-  Rect.between(near, far)
+// Where the center of a ship in this pose is while it's partway in, edges included. It's none if the
+// ship doesn't fit between the posts.
+pub fn Mouth.porch(self, pose: Pose) -> Rect? {
+  half = Ship.resting(pose, Point {}).bounds().bottom_right()
+  (nose, side) = if @facing.is_sideways() { (half.x, half.y) } else { (half.y, half.x) }
+  slack = @width * (meter / 2) - side
+  if slack < 0 { return none }
+  across = @facing.along().by(slack)
+  Rect.between(@center().minus(across), @center().plus(across).plus(@facing.by(nose - pose.bulk.step)))
 }
 
 pub type Letter = a | b | c | d | e

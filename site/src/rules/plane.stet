@@ -41,6 +41,11 @@ pub fn Direction.reach(self, offset: Point) -> Int {
 
 pub fn Direction.is_sideways(self) -> Bool { self is :left | :right }
 
+// The way along a wall that faces in this direction.
+pub fn Direction.along(self) -> Direction {
+  if @is_sideways() { :down } else { :right }
+}
+
 pub data Rect { left: Int, top: Int, right: Int, bottom: Int }
 
 pub fn Rect.between(a: Point, b: Point) -> Rect {
@@ -68,6 +73,11 @@ pub fn Rect.contains(self, other: Rect) -> Bool {
 // Rectangles that only touch don't overlap.
 pub fn Rect.overlaps(self, other: Rect) -> Bool {
   @left < other.right and other.left < @right and @top < other.bottom and other.top < @bottom
+}
+
+// Whether they overlap or touch.
+pub fn Rect.meets(self, other: Rect) -> Bool {
+  @left <= other.right and other.left <= @right and @top <= other.bottom and other.top <= @bottom
 }
 
 // Whether the point is strictly inside.

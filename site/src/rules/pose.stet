@@ -61,6 +61,17 @@ table resize(bulk: Bulk, change: Change) -> Bulk? {
 // left.
 pub data Pose { bulk: Bulk = :medium, roof: Direction = :up, is_mirrored: Bool = false }
 
+// Only a ship's size, and whether it's on its side, decide where it has room. This has a pose for each
+// such footprint.
+pub const footprints: List<Pose> = [
+  Pose { bulk: :small },
+  Pose { bulk: :small, roof: :right },
+  Pose { bulk: :medium },
+  Pose { bulk: :medium, roof: :right },
+  Pose { bulk: :large },
+  Pose { bulk: :large, roof: :right },
+]
+
 // Where an offset on the ship's own drawing points in the garage.
 pub fn Pose.orient(self, offset: Point) -> Point {
   x = if @is_mirrored { -offset.x } else { offset.x }
