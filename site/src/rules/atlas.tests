@@ -1,5 +1,7 @@
-// A plain model of where a ship can get to, for checking hints. It shares no code with the chart,
-// and isn't tied to whole meters: it tries every line along which a ship can graze something.
+// A plain model of where a ship can get to, for checking hints and par. It shares no code with the
+// chart or the survey, and isn't tied to a grid: it tries every line along which a ship can graze
+// something, whether that's on its own side of a gate or on the far side.
+import ./bay { margin }
 import ./garage { Garage, interior }
 import ./gate { Gate, Mouth }
 import ./plane { Direction, Point, Rect, meter }
@@ -19,15 +21,12 @@ pub fn Atlas.new(garage: Garage, landmarks: [Point]) -> Atlas {
   var atlas = Atlas { regions: Map(), links: [] }
   for pose in all_poses() {
     half = half_size(pose)
-    if not atlas.regions.has(half) { atlas.regions[half] = survey(garage, half, landmarks) }
+    if not atlas.regions.has(half) { atlas.regions[half] = survey(garage, pose, landmarks) }
   }
 
   for pose in all_poses() {
     for gate in garage.gates {
-      changed = pose.after(gate.change) else continue
-      for from in atlas.regions_by(gate.entry, pose) {
-        for to in atlas.regions_by(gate.exit, changed) { atlas.links.push(Link { from, gate, to }) }
-      }
+      atlas.links.extend(atlas.links_through(gate, pose).keys())
     }
   }
 
@@ -38,11 +37,28 @@ pub fn Atlas.region_at(self, landmark: Point, pose: Pose) -> Region {
   Region { pose, number: @regions[half_size(pose)][landmark.times(meter)] }
 }
 
-// The regions in which a ship can line up with a mouth.
-pub fn Atlas.regions_by(self, mouth: Mouth, pose: Pose) -> Set<Region> {
-  half = half_size(pose)
-  Set.of(approaches(mouth, half)
-    .filter_map(at => Region { pose, number: try @regions[half].get(at) }))
+// The regions in which a ship is near enough to a landmark to be parked there.
+pub fn Atlas.regions_round(self, landmark: Point, pose: Pose) -> Set<Region> {
+  var found = Set<Region>()
+  for at, number in @regions[half_size(pose)] {
+    offset = at.minus(landmark.times(meter))
+    if max(offset.x.abs(), offset.y.abs()) <= margin * pose.bulk.step { found.add(Region { pose, number }) }
+  }
+
+  found
+}
+
+// A ship whose center is on a mouth's line is also on its twin's.
+fn Atlas.links_through(self, gate: Gate, pose: Pose) -> Set<Link> {
+  var found = Set<Link>()
+  for at, number in @regions[half_size(pose)] {
+    if gate.entry.distance_to(at) != 0 or not gate.entry.is_around(ship_at(at, pose).bounds()) { continue }
+    twin = gate.carry(ship_at(at, pose)) else continue
+    far = @regions[half_size(twin.pose)].get(twin.center()) else continue
+    found.add(Link { from: Region { pose, number }, gate, to: Region { pose: twin.pose, number: far } })
+  }
+
+  found
 }
 
 // The fewest gates that lead to `goal`, from each region that has a way there.
@@ -95,15 +111,36 @@ fn approaches(mouth: Mouth, half: Point) -> List<Point> {
   )
 }
 
+fn ship_at(center: Point, pose: Pose) -> Ship {
+  Ship { pose, at: Point { x: center.x / pose.bulk.step, y: center.y / pose.bulk.step } }
+}
+
+// Where a ship's corner meets a corner of a wall, a car or the garage.
+fn grazes(garage: Garage, half: Point) -> List<Point> {
+  [interior.top_left().plus(half), interior.bottom_right().minus(half)].list()
+    + garage.blocks.flat_map(block => [block.area.top_left().minus(half), block.area.bottom_right().plus(half)])
+}
+
+// The lines along which a ship that's partway into a gate would graze something on the far side.
+fn grazes_through(garage: Garage, gate: Gate, pose: Pose) -> List<Point> {
+  changed = pose.after(gate.change) else return []
+  middle = gate.exit.center()
+  grazes(garage, half_size(changed))
+    .flat_map(at => [Point { ..middle, x: at.x }, Point { ..middle, y: at.y }])
+    .filter(at => gate.exit.is_around(ship_at(at, changed).bounds()) and gate.exit.distance_to(at) <= 0)
+    .filter_map(at => gate.reversed().carry(ship_at(at, changed))?.center())
+}
+
 // Numbers the places that have room, so that two share a number if a ship can fly between them.
-fn survey(garage: Garage, half: Point, landmarks: [Point]) -> Map<Point, Int> {
-  var marks = landmarks.map(at => at.times(meter))
-  marks.extend([interior.top_left().plus(half), interior.bottom_right().minus(half)])
-  for block in garage.blocks {
-    marks.extend([block.area.top_left().minus(half), block.area.bottom_right().plus(half)])
+fn survey(garage: Garage, pose: Pose, landmarks: [Point]) -> Map<Point, Int> {
+  half = half_size(pose)
+  var marks = grazes(garage, half)
+  slack = Point { x: margin, y: margin }.times(pose.bulk.step)
+  for at in landmarks.map(it => it.times(meter)) { marks.extend([at.minus(slack), at, at.plus(slack)]) }
+  for gate in garage.gates {
+    marks.append([gate.entry.center()] + approaches(gate.entry, half) + grazes_through(garage, gate, pose))
   }
 
-  for gate in garage.gates { marks.append(approaches(gate.entry, half)) }
   xs = Set.of(marks.map(mark => mark.x)).keys().sorted()
   ys = Set.of(marks.map(mark => mark.y)).keys().sorted()
 
@@ -114,7 +151,7 @@ fn survey(garage: Garage, half: Point, landmarks: [Point]) -> Map<Point, Int> {
     while waiting.pop() is some((from, i, j)) {
       if not (0 <= i < xs.size and 0 <= j < ys.size) { continue }
       to = Point { x: xs[i], y: ys[j] }
-      if numbers.has(to) or not garage.is_open(swept(from, to, half)) { continue }
+      if numbers.has(to) or not can_move(garage, pose, from, to) { continue }
       numbers[to] = number
       waiting.extend([(to, i - 1, j), (to, i + 1, j), (to, i, j - 1), (to, i, j + 1)])
     }
@@ -123,7 +160,8 @@ fn survey(garage: Garage, half: Point, landmarks: [Point]) -> Map<Point, Int> {
   numbers
 }
 
-fn swept(from: Point, to: Point, half: Point) -> Rect {
-  path = Rect.between(from, to)
-  Rect.between(path.top_left().minus(half), path.bottom_right().plus(half))
+// Nothing changes between one line and the next, so the middle of a move stands for all of it.
+fn can_move(garage: Garage, pose: Pose, from: Point, to: Point) -> Bool {
+  middle = Point { x: (from.x + to.x) / 2, y: (from.y + to.y) / 2 }
+  garage.has_room_for(ship_at(to, pose)) and garage.has_room_for(ship_at(middle, pose))
 }
