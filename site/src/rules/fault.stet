@@ -1,0 +1,65 @@
+// What can be wrong with a layout.
+import ./garage { are_apart, interior }
+import ./gate { Gate, Mouth }
+import ./layout { Layout }
+import ./plane { Point, Rect, meter }
+import ./room { are_exclusive }
+
+// A gate here stands for the mouth that's its entry.
+pub type Fault =
+  | unbacked(Gate)
+  | obstructed(Gate)
+  | crowded(Gate, Gate)
+  | cramped_entrance
+  | no_shape
+  | shape_not_offered
+  | valet_failed
+
+// The faults that keep a ship from flying in a layout at all.
+pub fn in_structure(layout: Layout) -> List<Fault> {
+  claim if result.is_empty() {
+    every a in layout.ways() {
+      every b in layout.ways() { a == b or are_exclusive(a, b) }
+    }
+  }
+
+  shell = layout.shell()
+  ways = layout.ways()
+  var faults = List<Fault>()
+  for index, gate in ways {
+    if not is_backed(layout, gate.entry) { faults.push(:unbacked(gate)) }
+    if not shell.is_open(apron(gate.entry)) { faults.push(:obstructed(gate)) }
+    for earlier in ways[..index] {
+      if not are_apart(earlier, gate) { faults.push(:crowded(earlier, gate)) }
+    }
+  }
+
+  if not shell.is_open(layout.ship().bounds()) { faults.push(:cramped_entrance) }
+  faults
+}
+
+// The 3 m in front of a mouth.
+pub fn apron(mouth: Mouth) -> Rect { strip(mouth, 3) }
+
+// A rectangle that's as wide as a mouth, and reaches this many meters in front of it.
+fn strip(mouth: Mouth, depth: Int) -> Rect {
+  half = mouth.facing.along().by(mouth.width * (meter / 2))
+  Rect.between(
+    mouth.center().minus(half),
+    mouth.center().plus(half).plus(mouth.facing.by(depth * meter)),
+  )
+}
+
+// Several walls may share the job, so this goes a square meter at a time.
+fn is_backed(layout: Layout, mouth: Mouth) -> Bool {
+  corner = strip(mouth, -1).top_left()
+  every offset in 0..mouth.width {
+    is_concrete(layout, corner.plus(mouth.facing.along().by(offset * meter)))
+  }
+}
+
+fn is_concrete(layout: Layout, corner: Point) -> Bool {
+  square = Rect.between(corner, corner.plus(Point { x: meter, y: meter }))
+  not interior.contains(square)
+    or layout.obstacles.any(it => it.material == :concrete and it.block().area.contains(square))
+}
