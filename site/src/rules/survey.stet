@@ -1,0 +1,105 @@
+// Finds the ways through a home-made garage.
+//
+// The chart tries only whole meters, and goes through the middle of each mouth, which is enough for
+// the game's own garages. Here a gap may leave a ship 10 cm to spare, or a wall may stand so near a
+// mouth that the ship has to go in at one side of it and come out at the other.
+import ./bay { Bay, margin }
+import ./floor { Floor, Lane, lanes, mark_before, ship_at }
+import ./garage { Garage }
+import ./gate { Gate }
+import ./plane { Point }
+import ./pose { Pose, footprints }
+import ./room { is_all_air }
+import ./ship { Part, Ship }
+
+// `floors` has one for each footprint.
+pub type Survey { gates: List<Gate>, floors: List<Floor> }
+
+pub fn Survey.new(garage: Garage) -> Survey {
+  Survey { gates: garage.gates, floors: footprints.map(pose => Floor(garage, pose)) }
+}
+
+fn Survey.floor_for(self, pose: Pose) -> read Floor {
+  @floors[2 * Int(pose.bulk) + if pose.roof.is_sideways() { 1 } else { 0 }]
+}
+
+// All the places that a ship in one pose can fly between, without a gate.
+pub data Zone { pose: Pose, number: Int }
+
+pub fn Survey.zone_of(self, ship: Ship) -> Zone? {
+  floor = @floor_for(ship.pose)
+  Zone { pose: ship.pose, number: try floor.zone_at(try floor.mark_by(ship)) }
+}
+
+// A way through a gate, from a mark at its entry to one at its exit that's straight ahead.
+pub data Crossing { gate: Gate, entry: Point, exit: Point, to: Zone }
+
+// A way to each zone that the ship can reach, by the fewest gates. The shortest come first.
+pub fn Survey.routes_from(self, ship: Ship) -> Map<Zone, List<Crossing>> {
+  var routes = Map<Zone, List<Crossing>>(), waiting = Deque<Zone>()
+  start = @zone_of(ship) else return routes
+  routes[start] = []
+  waiting.push_back(start)
+  while waiting.pop_front() is some(zone) {
+    for gate in @gates {
+      for lane in lanes(gate, zone.pose) {
+        crossing = @cross(zone, gate, lane) else continue
+        if routes.has(crossing.to) { continue }
+        routes[crossing.to] = routes[zone] + [crossing]
+        waiting.push_back(crossing.to)
+      }
+    }
+  }
+
+  routes
+}
+
+fn Survey.cross(self, from: Zone, gate: Gate, lane: Lane) -> Crossing? {
+  if @floor_for(from.pose).zone_at(lane.first) != some(from.number) { return none }
+  beyond = try gate.carry(ship_at(lane.first.minus(lane.facing.by(1)), from.pose))
+  threshold = mark_before(beyond)
+
+  // A gate that shrinks the ship leads from every other lane to halfway between two.
+  if ship_at(threshold, beyond.pose) != beyond { return none }
+  exit = threshold.plus(gate.exit.facing.by(1))
+  number = try @floor_for(beyond.pose).zone_at(exit)
+  Crossing { gate, entry: lane.first, exit, to: Zone { pose: beyond.pose, number } }
+}
+
+// Where a ship stops in a bay. A wall can be clear of the paint and still reach the bumpers' empty
+// corner, above the hull, and then the ship keeps toward the opposite corner.
+pub fn berth(garage: Garage, pose: Pose, center: Point) -> Ship {
+  centered = Ship.resting(pose, center)
+  aside = margin * 3 / 4
+  if garage.is_open(centered.bounds()) {
+    centered
+  } else {
+    centered.moved(Point { x: -aside, y: aside })
+  }
+}
+
+// Every bay that a ship can be asked to park in here, each made from a shortest route.
+pub fn bays(garage: Garage, arrival: Ship, center: Point) -> List<Bay> {
+  claim every bay in result {
+    bay.arrival == arrival.pose
+      and bay.center == center
+      and not bay.route.is_empty()
+      and every part: Part { is_all_air(garage, bay.slot(part)) }
+  }
+
+  survey = Survey(garage)
+  var found = List<Bay>()
+  for zone, route in survey.routes_from(arrival) {
+    if route.is_empty() or survey.zone_of(berth(garage, zone.pose, center)) != some(zone) {
+      continue
+    }
+
+    bay = Bay.along(arrival.pose, route.map(it => it.gate), center)
+      else panic("the route was flown")
+    if Part.all.all(part => garage.is_open(bay.slot(part))) { found.push(bay) }
+  }
+
+  found.sorted_by(
+    bay => (bay.route.size, Int(bay.pose.bulk), bay.pose.is_mirrored, Int(bay.pose.roof))
+  )
+}
