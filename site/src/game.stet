@@ -50,12 +50,11 @@ pub fn ask_for_hint() {
   if not @visit.is_parked() { @hint = @level.hint(@visit.flight) }
 }
 
-// The valet always starts from the entrance.
 pub fn call_valet() {
-  plan = @level.plan_from(@level.start()) else panic("every bay has a route")
+  driver = @level.valet() else panic("every bay has a route")
   restart()
   pilot.release_all()
-  @valet = Valet(@level.garage, plan)
+  @valet = driver
   @had_valet = true
 }
 

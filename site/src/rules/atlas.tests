@@ -25,9 +25,7 @@ pub fn Atlas.new(garage: Garage, landmarks: [Point]) -> Atlas {
   }
 
   for pose in all_poses() {
-    for gate in garage.gates {
-      atlas.links.extend(atlas.links_through(gate, pose).keys())
-    }
+    for gate in garage.gates { atlas.links.extend(atlas.links_through(gate, pose).keys()) }
   }
 
   atlas
@@ -42,7 +40,9 @@ pub fn Atlas.regions_round(self, landmark: Point, pose: Pose) -> Set<Region> {
   var found = Set<Region>()
   for at, number in @regions[half_size(pose)] {
     offset = at.minus(landmark.times(meter))
-    if max(offset.x.abs(), offset.y.abs()) <= margin * pose.bulk.step { found.add(Region { pose, number }) }
+    if max(offset.x.abs(), offset.y.abs()) <= margin * pose.bulk.step {
+      found.add(Region { pose, number })
+    }
   }
 
   found
@@ -52,10 +52,17 @@ pub fn Atlas.regions_round(self, landmark: Point, pose: Pose) -> Set<Region> {
 fn Atlas.links_through(self, gate: Gate, pose: Pose) -> Set<Link> {
   var found = Set<Link>()
   for at, number in @regions[half_size(pose)] {
-    if gate.entry.distance_to(at) != 0 or not gate.entry.is_around(ship_at(at, pose).bounds()) { continue }
+    if gate.entry.distance_to(at) != 0 or not gate.entry.is_around(ship_at(at, pose).bounds()) {
+      continue
+    }
+
     twin = gate.carry(ship_at(at, pose)) else continue
     far = @regions[half_size(twin.pose)].get(twin.center()) else continue
-    found.add(Link { from: Region { pose, number }, gate, to: Region { pose: twin.pose, number: far } })
+    found.add(Link {
+      from: Region { pose, number },
+      gate,
+      to: Region { pose: twin.pose, number: far },
+    })
   }
 
   found
@@ -118,7 +125,10 @@ fn ship_at(center: Point, pose: Pose) -> Ship {
 // Where a ship's corner meets a corner of a wall, a car or the garage.
 fn grazes(garage: Garage, half: Point) -> List<Point> {
   [interior.top_left().plus(half), interior.bottom_right().minus(half)].list()
-    + garage.blocks.flat_map(block => [block.area.top_left().minus(half), block.area.bottom_right().plus(half)])
+    + garage.blocks.flat_map(block => [
+      block.area.top_left().minus(half),
+      block.area.bottom_right().plus(half),
+    ])
 }
 
 // The lines along which a ship that's partway into a gate would graze something on the far side.
@@ -127,7 +137,9 @@ fn grazes_through(garage: Garage, gate: Gate, pose: Pose) -> List<Point> {
   middle = gate.exit.center()
   grazes(garage, half_size(changed))
     .flat_map(at => [Point { ..middle, x: at.x }, Point { ..middle, y: at.y }])
-    .filter(at => gate.exit.is_around(ship_at(at, changed).bounds()) and gate.exit.distance_to(at) <= 0)
+    .filter(
+      at => gate.exit.is_around(ship_at(at, changed).bounds()) and gate.exit.distance_to(at) <= 0
+    )
     .filter_map(at => gate.reversed().carry(ship_at(at, changed))?.center())
 }
 
@@ -136,9 +148,14 @@ fn survey(garage: Garage, pose: Pose, landmarks: [Point]) -> Map<Point, Int> {
   half = half_size(pose)
   var marks = grazes(garage, half)
   slack = Point { x: margin, y: margin }.times(pose.bulk.step)
-  for at in landmarks.map(it => it.times(meter)) { marks.extend([at.minus(slack), at, at.plus(slack)]) }
+  for at in landmarks.map(it => it.times(meter)) {
+    marks.extend([at.minus(slack), at, at.plus(slack)])
+  }
+
   for gate in garage.gates {
-    marks.append([gate.entry.center()] + approaches(gate.entry, half) + grazes_through(garage, gate, pose))
+    marks.append(
+      [gate.entry.center()] + approaches(gate.entry, half) + grazes_through(garage, gate, pose)
+    )
   }
 
   xs = Set.of(marks.map(mark => mark.x)).keys().sorted()

@@ -1,10 +1,11 @@
 // Where a ship with one footprint has room, at every quarter of a meter.
 //
 // That misses nothing. Walls and posts are at whole meters, so there's a quarter-meter mark between
-// any two lines along which a ship could graze them, even as they're seen through a gate that halves
-// them. No mark is on such a line, and a ship that's at one has at least 250 of its steps to spare.
+// any two lines along which a ship could graze them, even as they're seen through a gate that
+// halves them. No mark is on such a line, and a ship that's at one has at least 250 of its steps to
+// spare.
 import ./garage { Garage, interior }
-import ./gate { Gate }
+import ./gate { Gate, Mouth }
 import ./plane { Direction, Point, Rect, meter }
 import ./pose { Pose }
 import ./ship { Ship }
@@ -23,26 +24,30 @@ pub fn mark_before(ship: Ship) -> Point {
   Point { x: ship.center().x / spacing, y: ship.center().y / spacing }
 }
 
-// A straight line of marks that leads out of a mouth. The first is just in front of the mouth's line,
-// and at the last the ship is wholly out.
+// A straight line of marks that leads out of a mouth. The first is just in front of the mouth's
+// line, and at the last the ship is wholly out.
 pub data Lane { first: Point, facing: Direction, length: Int }
+
+// The lane that leads out from a mark on a mouth's line.
+pub fn Lane.new(mouth: Mouth, pose: Pose, threshold: Point) -> Lane {
+  half = ship_at(Point {}, pose).bounds().bottom_right()
+  nose = if mouth.facing.is_sideways() { half.x } else { half.y }
+  Lane {
+    first: threshold.plus(mouth.facing.by(1)),
+    facing: mouth.facing,
+    length: nose.ceil_div(spacing),
+  }
+}
 
 // The lanes by which a ship can go into a gate, from the middle of the mouth outward.
 pub fn lanes(gate: Gate, pose: Pose) -> List<Lane> {
   if pose.after(gate.change) is none { return [] }
   porch = gate.entry.porch(pose) else return []
-  facing = gate.entry.facing
-  (depth, breadth) = if facing.is_sideways() {
-    (porch.width(), porch.height())
-  } else {
-    (porch.height(), porch.width())
-  }
-
-  middle = gate.entry.at.times(marks_per_meter).plus(facing.by(1))
-  List.filled_by(breadth / 2 / spacing * 2 + 1, i => Lane {
-    first: middle.plus(facing.along().by(if i % 2 == 0 { i / 2 } else { -(i + 1) / 2 })),
-    facing,
-    length: depth / spacing + 1,
+  breadth = if gate.entry.facing.is_sideways() { porch.height() } else { porch.width() }
+  middle = gate.entry.at.times(marks_per_meter)
+  List.filled_by(breadth / 2 / spacing * 2 + 1, i => {
+    offset = if i % 2 == 0 { i / 2 } else { -(i + 1) / 2 }
+    Lane(gate.entry, pose, middle.plus(gate.entry.facing.along().by(offset)))
   })
 }
 
@@ -66,7 +71,8 @@ pub fn Floor.new(garage: Garage, pose: Pose) -> Floor {
     floor.paint(block.area.top_left().minus(half), block.area.bottom_right().plus(half), no_room)
   }
 
-  // A ship that's partway into a gate can shift sideways there, and get round what's in front of it.
+  // A ship that's partway into a gate can shift sideways there, and get round what's in front of
+  // it.
   for lane in garage.gates.flat_map(gate => lanes(gate, pose)) {
     for depth in 0..lane.length - 1 {
       mark = lane.first.plus(lane.facing.by(depth))
@@ -117,4 +123,60 @@ pub fn Floor.mark_by(self, ship: Ship) -> Point? {
   [Point {}, Point { x: 1 }, Point { y: 1 }, Point { x: 1, y: 1 }]
     .map(offset => corner.plus(offset))
     .first_where(mark => @zone_at(mark) is not none)
+}
+
+// The furthest that a ship can get straight out of a mouth, from the start of a lane to its end.
+pub fn Floor.way_out(self, lane: Lane) -> Point {
+  var depth = 0
+  while depth + 1 < lane.length
+      and @zone_at(lane.first.plus(lane.facing.by(depth + 1))) is not none {
+    depth += 1
+  }
+
+  lane.first.plus(lane.facing.by(depth))
+}
+
+// The corners of a path between two marks in one zone. A ship has room anywhere in the rectangle
+// between one corner and the next.
+pub fn Floor.corners(self, from: Point, to: Point) -> List<Point> {
+  toward_goal = @steps_toward(index_of(to), index_of(from))
+  var kept = [from].list(), here = from
+  while here != to {
+    next = mark_of(index_of(here) + toward_goal[index_of(here)])
+    corner = kept[kept.size - 1]
+    edge = if next.x == here.x {
+      Point { ..next, x: corner.x }
+    } else {
+      Point { ..next, y: corner.y }
+    }
+
+    if not @is_clear(Rect.between(next, edge)) { kept.push(here) }
+    here = next
+  }
+
+  kept + [to]
+}
+
+// The step from each mark that leads to `goal` soonest. The search stops once it has reached
+// `start`.
+fn Floor.steps_toward(self, goal: Int, start: Int) -> List<Int> {
+  var steps = List.filled(@zones.size, 0), waiting = Deque<Int>()
+  var index = goal
+  while index != start {
+    for step in neighbors {
+      if @zones[index + step] == no_room or steps[index + step] != 0 { continue }
+      steps[index + step] = -step
+      waiting.push_back(index + step)
+    }
+
+    index = waiting.pop_front() else panic("the marks are in one zone")
+  }
+
+  steps
+}
+
+fn Floor.is_clear(self, marks: Rect) -> Bool {
+  every y in marks.top..=marks.bottom {
+    every x in marks.left..=marks.right { @zone_at(Point { x, y }) is not none }
+  }
 }

@@ -33,15 +33,18 @@ pub fn Mouth.front_of(self, box: Rect) -> Rect {
   }
 }
 
-// Where the center of a ship in this pose is while it's partway in, edges included. It's none if the
-// ship doesn't fit between the posts.
+// Where the center of a ship in this pose is while it's partway in, edges included. It's none if
+// the ship doesn't fit between the posts.
 pub fn Mouth.porch(self, pose: Pose) -> Rect? {
   half = Ship.resting(pose, Point {}).bounds().bottom_right()
   (nose, side) = if @facing.is_sideways() { (half.x, half.y) } else { (half.y, half.x) }
   slack = @width * (meter / 2) - side
   if slack < 0 { return none }
   across = @facing.along().by(slack)
-  Rect.between(@center().minus(across), @center().plus(across).plus(@facing.by(nose - pose.bulk.step)))
+  Rect.between(
+    @center().minus(across),
+    @center().plus(across).plus(@facing.by(nose - pose.bulk.step)),
+  )
 }
 
 pub type Letter = a | b | c | d | e

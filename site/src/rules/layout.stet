@@ -79,6 +79,10 @@ pub data Design { title: Text, layout: Layout }
 
 pub Design is Json
 
+pub fn Design.name(self) -> Text {
+  if @title.is_blank() { "Untitled garage" } else { @title }
+}
+
 pub const empty = Design {
   title: "",
   layout: Layout {

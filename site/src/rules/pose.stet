@@ -61,8 +61,8 @@ table resize(bulk: Bulk, change: Change) -> Bulk? {
 // left.
 pub data Pose { bulk: Bulk = :medium, roof: Direction = :up, is_mirrored: Bool = false }
 
-// Only a ship's size, and whether it's on its side, decide where it has room. This has a pose for each
-// such footprint.
+// Only a ship's size, and whether it's on its side, decide where it has room. This has a pose for
+// each such footprint.
 pub const footprints: List<Pose> = [
   Pose { bulk: :small },
   Pose { bulk: :small, roof: :right },

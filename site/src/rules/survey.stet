@@ -13,9 +13,9 @@ import ./room { is_all_air }
 import ./ship { Part, Ship }
 
 // `floors` has one for each footprint.
-pub type Survey { gates: List<Gate>, floors: List<Floor> }
+type Survey { gates: List<Gate>, floors: List<Floor> }
 
-pub fn Survey.new(garage: Garage) -> Survey {
+fn Survey.new(garage: Garage) -> Survey {
   Survey { gates: garage.gates, floors: footprints.map(pose => Floor(garage, pose)) }
 }
 
@@ -24,18 +24,18 @@ fn Survey.floor_for(self, pose: Pose) -> read Floor {
 }
 
 // All the places that a ship in one pose can fly between, without a gate.
-pub data Zone { pose: Pose, number: Int }
+data Zone { pose: Pose, number: Int }
 
-pub fn Survey.zone_of(self, ship: Ship) -> Zone? {
+fn Survey.zone_of(self, ship: Ship) -> Zone? {
   floor = @floor_for(ship.pose)
   Zone { pose: ship.pose, number: try floor.zone_at(try floor.mark_by(ship)) }
 }
 
-// A way through a gate, from a mark at its entry to one at its exit that's straight ahead.
-pub data Crossing { gate: Gate, entry: Point, exit: Point, to: Zone }
+// A straight way through a gate.
+data Crossing { gate: Gate, entry: Lane, exit: Lane, to: Zone }
 
 // A way to each zone that the ship can reach, by the fewest gates. The shortest come first.
-pub fn Survey.routes_from(self, ship: Ship) -> Map<Zone, List<Crossing>> {
+fn Survey.routes_from(self, ship: Ship) -> Map<Zone, List<Crossing>> {
   var routes = Map<Zone, List<Crossing>>(), waiting = Deque<Zone>()
   start = @zone_of(ship) else return routes
   routes[start] = []
@@ -61,14 +61,14 @@ fn Survey.cross(self, from: Zone, gate: Gate, lane: Lane) -> Crossing? {
 
   // A gate that shrinks the ship leads from every other lane to halfway between two.
   if ship_at(threshold, beyond.pose) != beyond { return none }
-  exit = threshold.plus(gate.exit.facing.by(1))
-  number = try @floor_for(beyond.pose).zone_at(exit)
-  Crossing { gate, entry: lane.first, exit, to: Zone { pose: beyond.pose, number } }
+  exit = Lane(gate.exit, beyond.pose, threshold)
+  number = try @floor_for(beyond.pose).zone_at(exit.first)
+  Crossing { gate, entry: lane, exit, to: Zone { pose: beyond.pose, number } }
 }
 
 // Where a ship stops in a bay. A wall can be clear of the paint and still reach the bumpers' empty
 // corner, above the hull, and then the ship keeps toward the opposite corner.
-pub fn berth(garage: Garage, pose: Pose, center: Point) -> Ship {
+fn berth(garage: Garage, pose: Pose, center: Point) -> Ship {
   centered = Ship.resting(pose, center)
   aside = margin * 3 / 4
   if garage.is_open(centered.bounds()) {
@@ -102,4 +102,38 @@ pub fn bays(garage: Garage, arrival: Ship, center: Point) -> List<Bay> {
   found.sorted_by(
     bay => (bay.route.size, Int(bay.pose.bulk), bay.pose.is_mirrored, Int(bay.pose.roof))
   )
+}
+
+fn Survey.route_between(self, from: Ship, to: Ship) -> List<Crossing>? {
+  goal = try @zone_of(to)
+  @routes_from(from).get(goal)
+}
+
+// The gates on a shortest way to the bay, from anywhere that a ship can be.
+pub fn route_to(garage: Garage, ship: Ship, bay: Bay) -> List<Gate>? {
+  route = try Survey(garage).route_between(ship, berth(garage, bay.pose, bay.center))
+  route.map(it => it.gate)
+}
+
+// The points to fly through on that way, in the ship's steps. There's a leg for each gate, which
+// ends inside it, and then one to the bay.
+pub fn legs_to(garage: Garage, ship: Ship, bay: Bay) -> List<List<Point>>? {
+  survey = Survey(garage)
+  goal = berth(garage, bay.pose, bay.center)
+  var legs = List<List<Point>>()
+  var pose = ship.pose, here = try survey.floor_for(ship.pose).mark_by(ship)
+  for crossing in try survey.route_between(ship, goal) {
+    approach = survey.floor_for(pose).way_out(crossing.entry)
+    emerged = survey.floor_for(crossing.to.pose).way_out(crossing.exit)
+    beyond = try crossing.gate.reversed().carry(ship_at(emerged, crossing.to.pose))
+    legs.push(survey.leg(pose, here, approach) + [beyond.at])
+    pose = crossing.to.pose
+    here = emerged
+  }
+
+  legs + [survey.leg(pose, here, try survey.floor_for(pose).mark_by(goal)) + [goal.at]]
+}
+
+fn Survey.leg(self, pose: Pose, from: Point, to: Point) -> List<Point> {
+  @floor_for(pose).corners(from, to).map(mark => ship_at(mark, pose).at)
 }

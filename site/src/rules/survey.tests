@@ -83,7 +83,8 @@ pub fn with_divided_mouth() -> Layout {
 }
 
 test "a ship can use a mouth to get round a wall, without taking the gate" {
-  // A medium ship is clear of the wall only once its center is in, so it has to go in and come back.
+  // A medium ship is clear of the wall only once its center is in, so it has to go in and come
+  // back.
   upright = bays_of(with_divided_mouth()).filter(bay => bay.pose == Pose {})
   expect upright.map(bay => bay.route.size) == [2]
 

@@ -1,0 +1,63 @@
+// Decides whether a design can be played. Nothing else makes a level of one.
+import ./bay { Bay }
+import ./fault { Fault }
+import ./garage { Garage }
+import ./layout { Design, Layout }
+import ./level { Level }
+import ./survey
+import ./thrusters { ticks_per_second }
+
+const memo = "This one isn't on the city's plans. It passed inspection, though. I checked twice."
+
+// `offers` has a bay for each shape that can be chosen. It's none until the mouths and the entrance
+// are in order.
+pub data Report { faults: List<Fault>, offers: List<Bay>? }
+
+pub fn report_on(layout: Layout) -> Report {
+  var faults = fault.in_structure(layout)
+  offers = if faults.is_empty() {
+    some(survey.bays(Garage(layout.blocks(), layout.gates()), layout.ship(), layout.bay))
+  } else {
+    none
+  }
+
+  if layout.shape is none {
+    faults.push(:no_shape)
+  } else if offers is some(bays) and not bays.any(bay => layout.shape == some(bay.pose)) {
+    faults.push(:shape_not_offered)
+  }
+
+  Report { faults, offers }
+}
+
+pub type Approved { pub readonly design: Design, pub readonly level: Level }
+
+// The valet flies it once, out of sight, so a slip in the survey can't let a bad garage through.
+pub fn approve(design: Design) -> Approved {
+  layout = design.layout
+  report = report_on(layout)
+  if report.faults.first() is some(first) { fail first }
+  bay = report.offers?.first_where(it => layout.shape == some(it.pose)) else panic("it's on offer")
+  level = Level {
+    title: design.name(),
+    memo,
+    garage: Garage(layout.blocks(), layout.gates()),
+    entrance: layout.entrance,
+    bay,
+    is_home_made: true,
+  }
+
+  if not passes_test_flight(level) { fail Fault.valet_failed }
+  Approved { design, level }
+}
+
+fn passes_test_flight(level: Level) -> Bool {
+  var valet = level.valet() else return false
+  var visit = level.begin()
+  for _ in 0..valet.time_allowed() * ticks_per_second {
+    if visit.is_parked() { break }
+    visit.tick(valet.steer(visit.flight))
+  }
+
+  visit.is_parked() and visit.flight.scrapes == 0 and visit.flight.gates_taken == level.bay.route
+}
