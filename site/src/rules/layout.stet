@@ -14,9 +14,27 @@ pub type Place = Point where 2 <= it.x <= 78 and 2 <= it.y <= 48
 
 // A wall, or a row of cars.
 pub data Obstacle { material: Material, left: Int, top: Int, right: Int, bottom: Int }
-  where 2 <= left < right <= 78
+  where is_obstacle(material, left, top, right, bottom)
+
+fn is_obstacle(material: Material, left: Int, top: Int, right: Int, bottom: Int) -> Bool {
+  2 <= left < right <= 78
     and 2 <= top < bottom <= 48
     and (material == :concrete or (bottom - top == car_height and (right - left) % car_length == 0))
+}
+
+pub fn Obstacle.between(
+  material: Material,
+  left: Int,
+  top: Int,
+  right: Int,
+  bottom: Int,
+) -> Obstacle? {
+  if is_obstacle(material, left, top, right, bottom) {
+    Obstacle { material, left, top, right, bottom }
+  } else {
+    none
+  }
+}
 
 pub fn Obstacle.block(self) -> Block {
   Block { material: @material, area: in_meters(@left, @top, @right, @bottom) }
