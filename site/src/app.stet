@@ -15,11 +15,12 @@ import ./views/pad { Pad }
 import ./views/picker { Picker }
 import ./views/receipt { Ticket }
 import ./views/stage { Stage }
+import ./views/workshop { Workshop }
 
 with Speaker = BrowserSpeaker {}
 
 type Action = restart | hint | valet | next | sound | help
-type Dialog = help | nights
+type Dialog = help | nights | workshop
 
 const commands: List<Command<Action>> = [
   Command { id: :restart, label: "Start this garage again", keys: "r" },
@@ -99,7 +100,7 @@ view Page() {
   >
     <header>
       <h1>"An Unusual Parking Request"</h1>
-      <Picker on.pick={open_garage(value)} on.nights={show(:nights)}/>
+      <Picker on.pick={open_garage(value)} on.nights={show(:nights)} on.workshop={show(:workshop)}/>
       <div class="tools">
         <Tool does={:restart} name="Restart"><Icon name={icons.undo_2}/></Tool>
         <Tool does={:hint} name="Hint"><Icon name={icons.lightbulb}/></Tool>
@@ -131,6 +132,8 @@ view Page() {
       <Help on.close={back_to_game()}><shortcuts.Sheet commands={commands}/></Help>
     } else if @dialog is some(:nights) {
       <Nights on.pick={open_garage(value)} on.close={back_to_game()}/>
+    } else if @dialog is some(:workshop) {
+      <Workshop on.close={back_to_game()}/>
     }
     <Tooltips/>
   </main>

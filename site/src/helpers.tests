@@ -22,6 +22,12 @@ pub fn open_new_night(tab: BrowserTab) {
   tab.click("New night")
 }
 
+pub fn open_workshop() -> BrowserTab {
+  tab = open_game()
+  tab.click("Workshop")
+  tab
+}
+
 pub fn hold(tab: BrowserTab, key: Str, time: Duration) {
   tab.key_down(key)
   wait(time)

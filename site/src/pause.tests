@@ -66,7 +66,7 @@ test "no key reaches the game from a dialog, wherever Tab has left the focus" {
   tab = open_game()
   tab.press("v")
   wait(1s)
-  tab.click(each("Help", "Night shift"))
+  tab.click(each("Help", "Night shift", "Workshop"))
 
   // Measuring moves this test to Chromium, where Tab can go past a dialog's last control.
   expect tab.bounding_box(role(:dialog)).height > 0.0

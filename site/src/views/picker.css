@@ -18,6 +18,7 @@ button {
 
 button:hover { background: #2b3152 }
 button[aria-current="true"] { border-color: #ffd23f; color: #fff }
+.workshop { grid-auto-flow: column; align-items: center; gap: 6px; width: auto; min-width: 36px; padding-inline: 8px; font-weight: 500 }
 button.parked { color: #7dea7a }
 .pips { display: flex; gap: 3px }
 i { width: 4px; height: 4px; border-radius: 50%; background: #464d6b }
@@ -25,5 +26,5 @@ i { width: 4px; height: 4px; border-radius: 50%; background: #464d6b }
 
 @media (max-width: 860px) and (orientation: portrait) {
   .picker { order: 1; width: 100% }
-  button { flex: 1; width: auto }
+  button, .workshop { flex: 1; width: auto; min-width: 0; padding: 0 }
 }

@@ -1,10 +1,11 @@
-// A button for each day garage, with a pip for each stamp that it has earned, and then the moon.
+// A button for each day garage, with a pip for each stamp that it has earned, and then the moon
+// and the workshop.
 import icons { Icon }
 import ../game
 import ../rules/levels { day_shift, is_night }
 import ../rules/ticket { Stamp }
 
-pub view Picker(on.pick: Int, on.nights) {
+pub view Picker(on.pick: Int, on.nights, on.workshop) {
   <nav class="picker" aria-label="Garages">
     for index, level in day_shift key index {
       stamps = Stamp.all.count(stamp => game.progress.has_stamp(index, stamp))
@@ -33,6 +34,16 @@ pub view Picker(on.pick: Int, on.nights) {
       on.click={on.nights()}
     >
       <Icon name={icons.moon_star}/>
+    </button>
+    <button
+      class="plain workshop"
+      aria-label="Workshop"
+      aria-haspopup="dialog"
+      data-tip="Workshop: make a garage of your own, and share it"
+      on.click={on.workshop()}
+    >
+      <Icon name={icons.hammer}/>
+      <span class="tool-name">"Workshop"</span>
     </button>
   </nav>
 }

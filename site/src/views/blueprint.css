@@ -1,0 +1,13 @@
+.blueprint { display: block; width: 100%; border-radius: 10px; user-select: none; -webkit-user-select: none }
+.blueprint :global(*) { animation: none }
+.grid { stroke: #8d94ad; stroke-width: 0.5; stroke-opacity: 0.14 }
+.major { stroke-opacity: 0.5 }
+text { text-anchor: middle; dominant-baseline: central }
+.rulers { fill: #e6e9fa; font-size: 11px }
+.bay-center { fill: #ffd23f; font-size: 12px; font-weight: 800; letter-spacing: 1px }
+.bay-center :is(circle, path) { fill: none; stroke: #ffd23f; stroke-width: 2.5 }
+.bay-center circle { stroke-dasharray: 7 4.5 }
+
+@media (max-width: 600px) {
+  .rulers, .bay-center { font-size: 16px; letter-spacing: 0 }
+}

@@ -1,0 +1,37 @@
+/* The picture stays in view, and the panel beside it or below it scrolls. */
+.workshop {
+  display: flex;
+  flex-direction: column;
+  gap: 10px;
+  width: 1400px;
+  max-width: calc(100vw - 24px);
+  height: 900px;
+  max-height: calc(100dvh - 24px);
+  padding: 12px 16px 16px;
+  overflow: hidden;
+  background: #171b30;
+  font-size: 0.9rem;
+}
+
+h2, p, header, section, label { margin: 0 }
+header { display: flex; align-items: center; gap: 2px }
+h2 { margin-right: auto; outline: none }
+.benches { display: grid; flex: 1; grid-template: minmax(0, 1fr) / minmax(0, 1fr) 360px; gap: 16px; min-height: 0 }
+.picture { display: grid; align-content: start; gap: 6px; width: 100%; max-width: calc((100dvh - 200px) * 1.6); margin-inline: auto }
+.panel { display: grid; align-content: start; gap: 10px; overflow-y: auto; overscroll-behavior: contain; scrollbar-width: thin }
+section { display: grid; gap: 8px; padding: 10px 12px 12px; border-radius: 10px; background: #1d223b }
+.buttons { display: flex; flex-wrap: wrap; gap: 6px }
+.buttons button { flex: auto }
+.refused { color: #ff9d96 }
+
+@media (max-width: 860px), (max-height: 500px) {
+  .workshop { gap: 4px; width: 100vw; max-width: none; height: 100dvh; max-height: none; margin: 0; padding: 4px 8px 8px; border: 0; border-radius: 0 }
+  header button { padding-inline: 8px }
+  .benches { grid-template-columns: minmax(0, 1fr) 300px; gap: 8px }
+  .picture { max-width: calc((100dvh - 100px) * 1.6) }
+}
+
+@media (max-width: 860px) and (orientation: portrait) {
+  .benches { grid-template: auto minmax(0, 1fr) / minmax(0, 1fr) }
+  .picture { max-width: 64dvh }
+}
