@@ -1,6 +1,8 @@
 // The garage that's being laid out in the workshop.
 import storage
 import extra/undo
+import ./notices
+import ./rules/editing { Edit, Piece, pieces_of }
 import ./rules/layout { Design }
 import ./rules/title
 
@@ -20,6 +22,10 @@ var is_retitling = false
 // Why the latest edit wasn't made.
 pub var refusal: Text? = none
 
+// Undo, or another tab, can take away the piece that was picked.
+var picked: Piece? = none
+pub live selected = pieces_of(@plan).first_where(piece => @picked == some(piece))
+
 pub live can_undo = @history.can_undo()
 pub live can_redo = @history.can_redo()
 
@@ -34,9 +40,37 @@ fn save(next: Design) {
   @saved.set(next)
 }
 
-pub fn replace_with(next: Design) {
+fn replace_with(next: Design) {
   if next != @design { @history.record(@design) }
   save(next)
+}
+
+pub fn start_from(start: Design) {
+  @picked = none
+  replace_with(start)
+}
+
+pub fn refuse(sentence: Str) { @refusal = sentence }
+
+pub fn select(piece: Piece?) {
+  @picked = piece
+  @refusal = none
+}
+
+// A piece that's added is then the selected one.
+pub fn make(change: Edit) {
+  before = pieces_of(@plan)
+  edited = change.applied_to(@plan) catch e {
+    @refusal = notices.on_refusal(e)
+    return
+  }
+
+  replace_with(Design { ..@design, layout: edited })
+  if pieces_of(edited).first_where(piece => not before.has(piece)) is some(added) {
+    @picked = added
+  }
+
+  if change is :remove(_) { @picked = none }
 }
 
 pub fn retitle(text: Str) {

@@ -1,5 +1,7 @@
 // Helpers for the page tests, which fly the ship by its keys and watch where it's drawn.
+import json
 import test_tabs { BrowserTab, css, open_tab, wait }
+import ./rules/layout { Design, Layout }
 import ./speaker { Speaker }
 
 pub data FakeSpeaker { wakes: Int = 0, tunes: Int = 0 }
@@ -26,6 +28,37 @@ pub fn open_workshop() -> BrowserTab {
   tab = open_game()
   tab.click("Workshop")
   tab
+}
+
+pub fn open_draft(layout: Layout, title: Str = "") -> BrowserTab {
+  tab = open_game()
+  tab.store(:local, "draft", json.encode(Design { title, layout }))
+  tab.click("Workshop")
+  tab
+}
+
+pub fn saved_draft(tab: BrowserTab) -> Design {
+  json.decode<Design>(tab.stored(:local, "draft") else panic("no draft is saved"))
+}
+
+// Selects a piece of the draft, and types its place.
+pub fn move_piece(tab: BrowserTab, piece: Str, x: Int, y: Int) {
+  tab.type("Selected piece", piece)
+  is_twin = piece.ends_with("twin")
+  enter(tab, if is_twin { "Twin across" } else { "Across" }, x)
+  enter(tab, if is_twin { "Twin down" } else { "Down" }, y)
+}
+
+pub fn add_wall(tab: BrowserTab, left: Int, top: Int, right: Int, bottom: Int) {
+  tab.click("Add wall")
+  for (field, number) in [("Left", left), ("Top", top), ("Right", right), ("Bottom", bottom)] {
+    enter(tab, field, number)
+  }
+}
+
+pub fn enter(tab: BrowserTab, field: Str, number: Int) {
+  tab.type(field, "{number}")
+  tab.press("enter")
 }
 
 pub fn hold(tab: BrowserTab, key: Str, time: Duration) {

@@ -39,20 +39,11 @@ pub fn in_structure(layout: Layout) -> List<Fault> {
 }
 
 // The 3 m in front of a mouth.
-pub fn apron(mouth: Mouth) -> Rect { strip(mouth, 3) }
-
-// A rectangle that's as wide as a mouth, and reaches this many meters in front of it.
-fn strip(mouth: Mouth, depth: Int) -> Rect {
-  half = mouth.facing.along().by(mouth.width * (meter / 2))
-  Rect.between(
-    mouth.center().minus(half),
-    mouth.center().plus(half).plus(mouth.facing.by(depth * meter)),
-  )
-}
+pub fn apron(mouth: Mouth) -> Rect { mouth.strip(3) }
 
 // Several walls may share the job, so this goes a square meter at a time.
 fn is_backed(layout: Layout, mouth: Mouth) -> Bool {
-  corner = strip(mouth, -1).top_left()
+  corner = mouth.strip(-1).top_left()
   every offset in 0..mouth.width {
     is_concrete(layout, corner.plus(mouth.facing.along().by(offset * meter)))
   }

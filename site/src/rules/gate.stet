@@ -47,6 +47,12 @@ pub fn Mouth.porch(self, pose: Pose) -> Rect? {
   )
 }
 
+// A rectangle that's as wide as the mouth, and reaches this many meters in front of it.
+pub fn Mouth.strip(self, depth: Int) -> Rect {
+  half = @facing.along().by(@width * (meter / 2))
+  Rect.between(@center().minus(half), @center().plus(half).plus(@facing.by(depth * meter)))
+}
+
 pub type Letter = a | b | c | d | e
 
 // A gate, as it's taken in one direction.

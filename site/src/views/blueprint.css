@@ -7,6 +7,14 @@ text { text-anchor: middle; dominant-baseline: central }
 .bay-center { fill: #ffd23f; font-size: 12px; font-weight: 800; letter-spacing: 1px }
 .bay-center :is(circle, path) { fill: none; stroke: #ffd23f; stroke-width: 2.5 }
 .bay-center circle { stroke-dasharray: 7 4.5 }
+.selection { fill: #fff1; stroke: #fff; stroke-width: 2px; vector-effect: non-scaling-stroke }
+p { margin: 0 }
+.readout { font-weight: 600; font-variant-numeric: tabular-nums }
+.keys { color: var(--muted-foreground); font-size: 0.8rem }
+
+@media (max-width: 860px), (max-height: 500px) {
+  .keys { display: none }
+}
 
 @media (max-width: 600px) {
   .rulers, .bay-center { font-size: 16px; letter-spacing: 0 }

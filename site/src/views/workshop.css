@@ -16,6 +16,7 @@
 h2, p, header, section, label { margin: 0 }
 header { display: flex; align-items: center; gap: 2px }
 h2 { margin-right: auto; outline: none }
+h3 { margin: 0; color: #ffd23f; font-size: 0.8rem; letter-spacing: 0.08em; text-transform: uppercase }
 .benches { display: grid; flex: 1; grid-template: minmax(0, 1fr) / minmax(0, 1fr) 360px; gap: 16px; min-height: 0 }
 .picture { display: grid; align-content: start; gap: 6px; width: 100%; max-width: calc((100dvh - 200px) * 1.6); margin-inline: auto }
 .panel { display: grid; align-content: start; gap: 10px; overflow-y: auto; overscroll-behavior: contain; scrollbar-width: thin }

@@ -5,6 +5,7 @@ import ../draft
 import ../game
 import ../rules/layout
 import ./blueprint { Blueprint }
+import ./pieces { Pieces }
 
 fn press(event: KeyEvent) {
   // A field that's being typed in has an Undo of its own.
@@ -49,12 +50,13 @@ pub view Workshop(on.close) {
             />
           </label>
           <div class="buttons">
-            <button on.click={draft.replace_with(layout.empty)}>"Start empty"</button>
-            <button on.click={draft.replace_with(layout.copy_of(game.level))}>
+            <button on.click={draft.start_from(layout.empty)}>"Start empty"</button>
+            <button on.click={draft.start_from(layout.copy_of(game.level))}>
               "Copy the open garage"
             </button>
           </div>
         </section>
+        <section><h3>"Pieces"</h3><Pieces/></section>
       </div>
     </div>
   </Dialog>

@@ -1,0 +1,34 @@
+// What the workshop calls things, and what it says about them.
+import ./rules/editing { Piece, Refusal, place_of }
+import ./rules/layout { Layout, most_obstacles }
+import ./rules/plane { Point }
+import ./words { capital }
+
+pub fn piece_name(plan: Layout, piece: Piece) -> Text {
+  match piece {
+    :obstacle(index) if plan.obstacles[index].material == :concrete => "Wall {index + 1}"
+    :obstacle(index) => "Cars {index + 1}"
+    :mouth(letter) => "Gate {capital(letter)}'s first mouth"
+    :twin(letter) => "Gate {capital(letter)}'s twin"
+    :entrance => "Entrance"
+    :bay => "Bay"
+  }
+}
+
+pub fn coordinates(at: Point) -> Text { "({at.x}, {at.y})" }
+
+pub fn whereabouts(plan: Layout, piece: Piece) -> Text {
+  start = "{piece_name(plan, piece)}: {coordinates(place_of(plan, piece))}"
+  :obstacle(index) = piece else return start
+  "{start} to {coordinates(Point { x: plan.obstacles[index].right, y: plan.obstacles[index].bottom })}"
+}
+
+pub fn on_refusal(refusal: Refusal) -> Text {
+  match refusal {
+    :too_many_obstacles => "A garage can have up to {most_obstacles} walls and rows of cars."
+    :too_many_gates => "A garage can have up to five gates."
+    :off_the_floor => "That wouldn't be on the floor, which runs from (2, 2) to (78, 48)."
+    :permanent => "The entrance and the bay can be moved, but not removed."
+    :bad_width => "Both of a gate's mouths have to be an even width, from 4 to 16 m."
+  }
+}
