@@ -1,4 +1,4 @@
-.blueprint { display: block; width: 100%; border-radius: 10px; user-select: none; -webkit-user-select: none }
+.blueprint { display: block; width: 100%; border-radius: 10px; cursor: crosshair; touch-action: none; user-select: none; -webkit-user-select: none }
 .blueprint :global(*) { animation: none }
 .grid { stroke: #8d94ad; stroke-width: 0.5; stroke-opacity: 0.14 }
 .major { stroke-opacity: 0.5 }
@@ -7,10 +7,23 @@ text { text-anchor: middle; dominant-baseline: central }
 .bay-center { fill: #ffd23f; font-size: 12px; font-weight: 800; letter-spacing: 1px }
 .bay-center :is(circle, path) { fill: none; stroke: #ffd23f; stroke-width: 2.5 }
 .bay-center circle { stroke-dasharray: 7 4.5 }
-.selection { fill: #fff1; stroke: #fff; stroke-width: 2px; vector-effect: non-scaling-stroke }
+.grip, .selection, .corner { cursor: move; vector-effect: non-scaling-stroke }
+.selection { fill: #fff1; stroke: #fff; stroke-width: 2px }
+
+/* A stroke that can't be seen makes a thin thing easier to take hold of. */
+.grip { fill: transparent; stroke: transparent; stroke-width: 4px }
+.corner { fill: #fff; stroke: transparent; stroke-width: 8px; cursor: nwse-resize }
+.corner.rising { cursor: nesw-resize }
+
 p { margin: 0 }
-.readout { font-weight: 600; font-variant-numeric: tabular-nums }
+.readout { display: flex; justify-content: space-between; gap: 12px; font-weight: 600; font-variant-numeric: tabular-nums }
+.pointer { color: var(--muted-foreground) }
 .keys { color: var(--muted-foreground); font-size: 0.8rem }
+
+@media (pointer: coarse) {
+  .grip { stroke-width: 14px }
+  .corner { stroke-width: 18px }
+}
 
 @media (max-width: 860px), (max-height: 500px) {
   .keys { display: none }
@@ -18,4 +31,5 @@ p { margin: 0 }
 
 @media (max-width: 600px) {
   .rulers, .bay-center { font-size: 16px; letter-spacing: 0 }
+  .corner { r: 9px }
 }

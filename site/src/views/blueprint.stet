@@ -3,12 +3,12 @@ import widgets/list_keys
 import ../draft
 import ../notices
 import ../rules/bay { Bay }
-import ../rules/editing { Corner, Edit, Piece, pair_of, pieces_of }
+import ../rules/editing { Corner, Edit, Piece, pair_of, pieces_of, wall_between }
 import ../rules/garage { car_length, height, in_meters, width }
 import ../rules/gate { Mouth }
 import ../rules/layout { Layout }
-import ../rules/plane { Direction, Rect }
-import ./drawing { Box, placement, units_per_meter }
+import ../rules/plane { Direction, Point, Rect }
+import ./drawing { Box, placement, units, units_per_meter }
 import ./gates { GateMouth }
 import ./paint { BayPaint }
 import ./saucer { Saucer }
@@ -54,7 +54,97 @@ fn edit_for_arrow(piece: Piece, direction: Direction, is_resizing: Bool) -> Edit
   :nudge(piece, direction.by(1))
 }
 
+// What a pointer can take hold of. Dragging over the bare floor draws a wall.
+type Grip = body(Piece) | corner(Int, Corner) | floor
+
+// `from` is in meters. `change` is the edit that letting go would make.
+data Drag { pointer: Int, grip: Grip, from: (F64, F64), change: Edit? = none }
+
+// A press that strays by no more pixels than this hasn't begun to drag.
+const slop = 3.0
+
+fn meters_at(event: PointerEvent) -> (F64, F64) {
+  (event.x / event.width * F64(width), event.y / event.height * F64(height))
+}
+
+fn nearest(x: F64, y: F64) -> Point {
+  Point { x: x.round().to_int_clamped(-width, width), y: y.round().to_int_clamped(-height, height) }
+}
+
+fn Drag.edit_at(self, x: F64, y: F64) -> Edit? {
+  by = nearest(x - @from.0, y - @from.1)
+  match @grip {
+    :body(piece) => :nudge(piece, by)
+    :corner(index, corner) => :stretch(index, corner, by)
+    :floor => :add(try wall_between(nearest(@from.0, @from.1), nearest(x, y)))
+  }
+}
+
+table piece_in(grip: Grip) -> Piece? {
+  :body(piece)      => piece
+  :corner(index, _) => :obstacle(index)
+  :floor            => none
+}
+
+// A number that's still being typed goes to its own piece first, as its field loses the focus.
+action select_by_pointer(piece: Piece?) {
+  restart if running
+
+  Window.focus("blueprint")
+  await next_draw()
+  draft.select(piece)
+}
+
 pub view Blueprint() {
+  // A piece hears a press just before the picture does.
+  var touched = Grip.floor
+  var drag: Drag? = none
+  var pointer_at: Point? = none
+
+  // A key, or another tab, can take away the piece that's being dragged.
+  live pending = @drag?.change
+  live is_held = if @drag is some(it) and piece_in(it.grip) is some(piece) {
+    pieces_of(draft.plan).has(piece)
+  } else {
+    true
+  }
+
+  // The draft changes, and is inspected, only when the drag ends.
+  live shown = if @is_held and @pending is some(change) {
+    change.applied_to(draft.plan) catch _ { draft.plan }
+  } else {
+    draft.plan
+  }
+
+  live is_drawing = @shown.obstacles.size > draft.plan.obstacles.size
+  live selected = if @is_drawing {
+    some(Piece.obstacle(draft.plan.obstacles.size))
+  } else {
+    draft.selected
+  }
+
+  fn begin(event: PointerEvent) {
+    grip = replace(edit @touched, :floor)
+    if event.button != 0 or @drag is not none { return }
+    @drag = Drag { pointer: event.id, grip, from: meters_at(event) }
+    select_by_pointer(piece_in(grip))
+  }
+
+  fn follow(event: PointerEvent) {
+    (x, y) = meters_at(event)
+    @pointer_at = nearest(x, y)
+    if edit @drag is some(it) and it.pointer == event.id {
+      strayed = max((x - it.from.0).abs(), (y - it.from.1).abs()) * event.width / F64(width)
+      if it.change is not none or strayed > slop { it.change = it.edit_at(x, y) }
+    }
+  }
+
+  fn finish(event: PointerEvent, is_kept: Bool) {
+    if @drag?.pointer != some(event.id) { return }
+    if is_kept and @is_held and @pending is some(change) { draft.make(change) }
+    @drag = none
+  }
+
   <svg
     id="blueprint"
     class="blueprint"
@@ -64,22 +154,56 @@ pub view Blueprint() {
     aria-label="Your garage"
     aria-describedby="blueprint-keys"
     on.keydown={press(event)}
+    on.pointerdown={begin(event)}
+    on.pointermove={follow(event)}
+    on.pointerup={finish(event, true)}
+    on.pointercancel={finish(event, false)}
+    on.pointerleave={@pointer_at = none}
   >
-    <Drawing plan={draft.plan}/>
-    if draft.selected is some(piece) { <Box class="selection" area={extent(draft.plan, piece)}/> }
+    <Drawing plan={@shown}/>
+    <Grips plan={@shown} selected={@selected} on.touch={@touched = value}/>
   </svg>
   <p class="readout">
     <span class="selected" aria-live="polite">
-      if draft.selected is some(piece) {
-        {notices.whereabouts(draft.plan, piece)}
+      if @selected is some(piece) {
+        {notices.whereabouts(@shown, piece)}
       } else {
         "Nothing is selected."
       }
     </span>
+    if @pointer_at is some(at) { <span class="pointer">{notices.coordinates(at)}</span> }
   </p>
   <p id="blueprint-keys" class="keys">
-    "Space selects the next piece, the arrows move it, Shift and the arrows resize it, and Delete removes it."
+    "Drag a piece to move it, a corner to resize it, or the floor to draw a wall. "
+    "By keyboard, Space selects, the arrows move, Shift and the arrows resize, and Delete removes."
   </p>
+}
+
+// Small pieces are on top of large ones, and the selected one is on top of all.
+view Grips(plan: Layout, selected: Piece?, on.touch: Grip) {
+  live pieces =
+    pieces_of(plan).sorted_by(piece => -extent(plan, piece).width() * extent(plan, piece).height())
+
+  for i, piece in @pieces key i {
+    <Box class="grip" area={extent(plan, piece)} on.pointerdown={on.touch(:body(piece))}/>
+  }
+  if selected is some(piece) {
+    area = extent(plan, piece)
+    <Box class="selection" area={area} on.pointerdown={on.touch(:body(piece))}/>
+    if piece is :obstacle(index) {
+      for i in 0..4 {
+        corner = Corner { is_right: i % 2 == 1, is_bottom: i >= 2 }
+        <circle
+          class="corner"
+          class.rising={corner.is_right != corner.is_bottom}
+          cx={units(if corner.is_right { area.right } else { area.left })}
+          cy={units(if corner.is_bottom { area.bottom } else { area.top })}
+          r="5"
+          on.pointerdown={on.touch(:corner(index, corner))}
+        />
+      }
+    }
+  }
 }
 
 // The part of the picture that a piece takes up.

@@ -1,0 +1,133 @@
+import test_tabs { BrowserTab, css, open_blank_tab, role }
+import ../helpers { open_draft, open_workshop, saved_draft }
+import ../rules/layout { Layout, at, two_rooms, wall_at }
+import ../rules/plane { Point }
+
+with test_tabs
+
+const picture = css(".blueprint")
+
+type Hand = mouse | finger
+
+fn put_down(tab: BrowserTab, hand: Hand, from: Point, to: Point) {
+  if hand == :mouse {
+    tab.point_at(picture, F64(from.x * 10), F64(from.y * 10))
+    tab.pointer_down()
+    tab.point_at(picture, F64(to.x * 10), F64(to.y * 10))
+  } else {
+    tab.finger_down(picture, F64(from.x * 10), F64(from.y * 10))
+    tab.finger_move(picture, F64(to.x * 10), F64(to.y * 10))
+  }
+}
+
+fn drag(tab: BrowserTab, hand: Hand, from: Point, to: Point) {
+  put_down(tab, hand, from, to)
+  if hand == :mouse { tab.pointer_up() } else { tab.finger_up() }
+}
+
+fn push(tab: BrowserTab, hand: Hand, target: Str) {
+  if hand == :mouse { tab.click(target) } else { tab.tap(target) }
+}
+
+test "Two Rooms can be laid out by mouse, and by touch on a phone" {
+  set_time_limit(120s)
+  hand = each(Hand.all)
+  tab = open_blank_tab()
+  if hand == :finger {
+    tab.add_touch_screen()
+    tab.resize(390, 800)
+  }
+
+  tab.visit("/")
+  push(tab, hand, "Mute")
+  push(tab, hand, "Workshop")
+  drag(tab, hand, at(38, 2), at(42, 48))
+  drag(tab, hand, at(14, 25), at(20, 12))
+  drag(tab, hand, at(66, 25), at(60, 25))
+  push(tab, hand, "Add gate")
+  drag(tab, hand, at(75, 8), at(35, 12))
+  drag(tab, hand, at(75, 18), at(75, 12))
+  push(tab, hand, "Add gate")
+  tab.type("Change", "grow")
+  drag(tab, hand, at(75, 32), at(35, 36))
+  drag(tab, hand, Point { x: 79, y: 42 }, at(43, 36))
+  expect saved_draft(tab).layout == two_rooms()
+  expect not tab.overflows_horizontally(css("dialog, .panel"))
+}
+
+test "a drag shows its coordinates as it goes, and is one step to undo" {
+  set_time_limit(120s)
+  tab = open_draft(two_rooms())
+  put_down(tab, :mouse, at(40, 25), at(45, 25))
+  tab.point_at(picture, 500.0, 300.0)
+  expect tab.texts(css(".readout span")) == ["Wall 1: (48, 2) to (52, 48)", "(50, 30)"]
+  expect saved_draft(tab).layout == two_rooms()
+  tab.pointer_up()
+  expect saved_draft(tab).layout.obstacles == [wall_at(48, 2, 52, 48)]
+  tab.click("Undo")
+  expect saved_draft(tab).layout == two_rooms() and tab.attribute("Undo", "aria-disabled") == "true"
+}
+
+test "a click selects and changes nothing, and a corner resizes" {
+  set_time_limit(120s)
+  tab = open_draft(two_rooms())
+  drag(tab, :mouse, at(40, 25), at(40, 25))
+  expect tab.value("Left") == "38" and tab.attribute("Undo", "aria-disabled") == "true"
+  drag(tab, :mouse, at(42, 48), at(44, 22))
+  expect saved_draft(tab).layout.obstacles == [wall_at(38, 2, 44, 22)]
+  drag(tab, :mouse, at(10, 40), at(10, 40))
+  expect tab.is_visible("Nothing is selected.") and saved_draft(tab).layout.obstacles.size == 1
+}
+
+test "a number that's still being typed goes to its own piece, when another is pressed" {
+  set_time_limit(120s)
+  hand = each(Hand.all)
+  tab = open_draft(two_rooms())
+  tab.type("Selected piece", "Bay")
+  tab.type("Across", "61")
+  drag(tab, hand, at(20, 12), at(22, 12))
+  expect saved_draft(tab).layout == Layout { ..two_rooms(), bay: at(61, 25), entrance: at(22, 12) }
+}
+
+test "a drag that's interrupted changes nothing" {
+  set_time_limit(120s)
+  tab = open_draft(two_rooms())
+  put_down(tab, :finger, at(20, 12), at(25, 20))
+  tab.cancel_touch()
+  expect saved_draft(tab).layout == two_rooms() and tab.is_visible("Entrance: (20, 12)")
+}
+
+test "a second finger doesn't disturb a drag" {
+  set_time_limit(120s)
+  tab = open_draft(two_rooms())
+  put_down(tab, :finger, at(20, 12), at(25, 20))
+  tab.finger_down(picture, 600.0, 250.0, finger: 2)
+  tab.finger_move(picture, 650.0, 300.0, finger: 2)
+  tab.finger_up(finger: 2)
+  tab.finger_up()
+  expect saved_draft(tab).layout == Layout { ..two_rooms(), entrance: at(25, 20) }
+}
+
+test "a piece that's removed while it's being dragged stays removed" {
+  set_time_limit(120s)
+  tab = open_draft(two_rooms())
+  put_down(tab, :mouse, at(40, 25), at(45, 25))
+  tab.press("delete")
+  tab.pointer_up()
+  expect saved_draft(tab).layout.obstacles.is_empty() and not tab.is_visible(role(:alert))
+}
+
+test "a drag that ends outside the workshop doesn't close it" {
+  set_time_limit(120s)
+  tab = open_workshop()
+  put_down(tab, :mouse, at(14, 25), Point { x: -2, y: 25 })
+  tab.pointer_up()
+  expect tab.is_visible("Entrance: (2, 25)")
+}
+
+test "a 41st wall can't be drawn" {
+  set_time_limit(120s)
+  tab = open_draft(Layout { ..two_rooms(), obstacles: List.filled(40, wall_at(38, 2, 42, 48)) })
+  drag(tab, :mouse, at(5, 30), at(10, 40))
+  expect tab.texts(role(:alert)) == ["A garage can have up to 40 walls and rows of cars."]
+}
