@@ -5,6 +5,7 @@ import widgets/tooltips { Tooltips }
 import ./game
 import ./pause
 import ./pilot
+import ./rules/inspection { Approved }
 import ./sounds
 import ./speaker { BrowserSpeaker, Speaker }
 import ./views/banner { Banner }
@@ -67,6 +68,11 @@ fn back_to_game() {
 fn open_garage(number: Int) {
   back_to_game()
   game.open(number)
+}
+
+fn play_home_made(approved: Approved) {
+  back_to_game()
+  game.open_home_made(approved)
 }
 
 // If a button kept the focus, the brake would press it again.
@@ -133,7 +139,7 @@ view Page() {
     } else if @dialog is some(:nights) {
       <Nights on.pick={open_garage(value)} on.close={back_to_game()}/>
     } else if @dialog is some(:workshop) {
-      <Workshop on.close={back_to_game()}/>
+      <Workshop on.play={play_home_made(value)} on.close={back_to_game()}/>
     }
     <Tooltips/>
   </main>

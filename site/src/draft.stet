@@ -3,6 +3,7 @@ import storage
 import extra/undo
 import ./notices
 import ./rules/editing { Edit, Piece, pieces_of }
+import ./rules/inspection
 import ./rules/layout { Design }
 import ./rules/title
 
@@ -12,6 +13,7 @@ pub live design = @saved.value
 
 // The layout is by itself, so that typing a title doesn't inspect it again.
 pub live plan = @design.layout
+pub live report = inspection.report_on(@plan)
 
 // Undo goes all the way back.
 var history = undo.History<Design>.new(max_steps: 1 << 53)

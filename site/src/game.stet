@@ -2,6 +2,7 @@
 import storage
 import ./pause
 import ./pilot { Control }
+import ./rules/inspection { Approved }
 import ./rules/level { Hint }
 import ./rules/levels
 import ./rules/progress { Progress }
@@ -19,8 +20,18 @@ const longest_frame_ms = 100.0
 live saved = storage.slot("progress", Progress {})
 pub live progress = @saved.value
 
-pub var number = @progress.first_unparked(0)
-pub live level = levels.numbered(@number)
+type Choice = numbered(Int) | home_made(Approved)
+
+var choice = Choice.numbered(@progress.first_unparked(0))
+
+// It's none in a home-made garage.
+pub live number = if @choice is :numbered(it) { some(it) } else { none }
+
+pub live level = match @choice {
+  :numbered(it) => levels.numbered(it)
+  :home_made(approved) => approved.level
+}
+
 pub var visit = @level.begin()
 
 // These are the controls that the ship last obeyed, whoever was flying it.
@@ -33,11 +44,18 @@ pub live is_valet_flying = @valet is not none
 pub live stamps = Stamp.all.filter(stamp => not @had_valet and has_earned(@visit, stamp))
 
 pub fn open(number: Int) {
-  @number = number
+  @choice = :numbered(number)
   restart()
 }
 
-pub fn open_next() { open(@number + 1) }
+pub fn open_home_made(approved: Approved) {
+  @choice = :home_made(approved)
+  restart()
+}
+
+pub fn open_next() {
+  open(@number.map(it => it + 1) else @progress.first_unparked(0))
+}
 
 pub fn restart() {
   @visit = @level.begin()
@@ -92,7 +110,7 @@ fn finish() {
   @hint = none
   @valet = none
   if @had_valet { return }
-  level_number = @number
+  level_number = @number else return
   earned = @stamps
   @saved.change(it => it.record(level_number, earned))
 }

@@ -1,8 +1,10 @@
 // What the workshop calls things, and what it says about them.
-import ./rules/editing { Piece, Refusal, place_of }
+import ./rules/editing { Piece, Refusal, mouth_of, place_of }
+import ./rules/fault { Fault }
 import ./rules/layout { Layout, most_obstacles }
 import ./rules/plane { Point }
-import ./words { capital }
+import ./rules/pose { Pose }
+import ./words { capital, fin_side }
 
 pub fn piece_name(plan: Layout, piece: Piece) -> Text {
   match piece {
@@ -30,5 +32,23 @@ pub fn on_refusal(refusal: Refusal) -> Text {
     :off_the_floor => "That wouldn't be on the floor, which runs from (2, 2) to (78, 48)."
     :permanent => "The entrance and the bay can be moved, but not removed."
     :bad_width => "Both of a gate's mouths have to be an even width, from 4 to 16 m."
+  }
+}
+
+pub fn shape_name(shape: Pose) -> Text {
+  "{shape.bulk.name}, {fin_side(shape)}, dome {shape.roof.name}"
+}
+
+pub fn on_fault(plan: Layout, fault: Fault) -> Text {
+  match fault {
+    :unbacked(gate) =>
+      "{piece_name(plan, mouth_of(gate))} needs a meter of concrete behind its whole width."
+    :obstructed(gate) =>
+      "{piece_name(plan, mouth_of(gate))} has a wall or a car less than 3 m in front of it."
+    :crowded(a, b) => "{piece_name(plan, mouth_of(a))} is so near {piece_name(plan, mouth_of(b))} that a ship could be partway into both."
+    :cramped_entrance => "The ship has no room at the entrance."
+    :no_shape => "No shape is chosen for the bay."
+    :shape_not_offered => "The shape that's chosen for the bay is no longer on offer."
+    :valet_failed => "The valet couldn't park in this bay without a scrape."
   }
 }

@@ -1,6 +1,7 @@
 // The edits that can be made to a layout.
+import ./fault { Fault, apron }
 import ./garage { Material, car_height, car_length }
-import ./gate { Letter }
+import ./gate { Gate, Letter }
 import ./layout { Layout, Obstacle, Pair, Place, is_allowed, most_obstacles }
 import ./plane { Direction, Point }
 import ./pose { Bulk, Change, Pose }
@@ -28,6 +29,23 @@ pub fn place_of(layout: Layout, piece: Piece) -> Point {
     :twin(letter) => pair_of(layout, letter).twin
     :entrance => layout.entrance
     :bay => layout.bay
+  }
+}
+
+// The mouth that's a gate's entry.
+pub fn mouth_of(gate: Gate) -> Piece {
+  if gate.is_back { :twin(gate.letter) } else { :mouth(gate.letter) }
+}
+
+pub fn culprits(layout: Layout, found: Fault) -> List<Piece> {
+  match found {
+    :unbacked(gate) => [mouth_of(gate)]
+    :obstructed(gate) => [mouth_of(gate)].list() + pieces_of(layout).filter(piece => {
+      piece is :obstacle(index) and layout.obstacles[index].block().area.overlaps(apron(gate.entry))
+    })
+    :crowded(a, b) => [mouth_of(a), mouth_of(b)]
+    :cramped_entrance => [:entrance]
+    :no_shape | :shape_not_offered | :valet_failed => [:bay]
   }
 }
 

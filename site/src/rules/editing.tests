@@ -1,4 +1,3 @@
-import ./fault
 import ./layout { at, empty, two_rooms, wall_at }
 
 fn after(start: Layout, edits: [Edit]) -> Layout {

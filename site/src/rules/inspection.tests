@@ -1,5 +1,4 @@
 import random
-import ./atlas { Atlas }
 import ./gate { Gate }
 import ./layout { at, copy_of, pair, two_rooms, wall_at }
 import ./levels { numbered }

@@ -3,11 +3,11 @@ import widgets/list_keys
 import ../draft
 import ../notices
 import ../rules/bay { Bay }
-import ../rules/editing { Corner, Edit, Piece, pair_of, pieces_of, wall_between }
+import ../rules/editing { Corner, Edit, Piece, culprits, pair_of, pieces_of, wall_between }
 import ../rules/garage { car_length, height, in_meters, width }
 import ../rules/gate { Mouth }
 import ../rules/layout { Layout }
-import ../rules/plane { Direction, Point, Rect }
+import ../rules/plane { Direction, Point, Rect, meter }
 import ./drawing { Box, placement, units, units_per_meter }
 import ./gates { GateMouth }
 import ./paint { BayPaint }
@@ -161,6 +161,7 @@ pub view Blueprint() {
     on.pointerleave={@pointer_at = none}
   >
     <Drawing plan={@shown}/>
+    <g class="culprits">if @shown == draft.plan { <Culprits/> }</g>
     <Grips plan={@shown} selected={@selected} on.touch={@touched = value}/>
   </svg>
   <p class="readout">
@@ -177,6 +178,21 @@ pub view Blueprint() {
     "Drag a piece to move it, a corner to resize it, or the floor to draw a wall. "
     "By keyboard, Space selects, the arrows move, Shift and the arrows resize, and Delete removes."
   </p>
+}
+
+view Culprits() {
+  live marked = draft.report.faults.flat_map(fault => culprits(draft.plan, fault))
+
+  for i, piece in pieces_of(draft.plan) key i {
+    if not @marked.has(piece) { continue }
+    area = extent(draft.plan, piece).widened(meter / 2)
+    <g class="culprit" data-piece={notices.piece_name(draft.plan, piece)}>
+      <Box class="blame" area={area} rx="4"/>
+      <g transform="translate({units(area.left)} {units(area.top)})">
+        <circle r="10"/><text>"!"</text>
+      </g>
+    </g>
+  }
 }
 
 // Small pieces are on top of large ones, and the selected one is on top of all.
@@ -233,7 +249,6 @@ view Drawing(plan: Layout) {
   <Backdrop garage={@shell}/>
   <Grid/>
   <Structure garage={@shell}/>
-  <Rulers/>
 
   // Unlike in the game, the paint is over the walls, so that it can't be lost behind one.
   if paint_for(plan) is some(paint) { <BayPaint bay={paint}/> }
@@ -251,6 +266,7 @@ view Drawing(plan: Layout) {
     <GateMouth gate={gate} pose={plan.ship().pose} is_hinted={false}/>
   }
   <g class="arrival" transform={placement(plan.ship())}><Saucer/></g>
+  <Rulers/>
 }
 
 view Grid() {

@@ -10,7 +10,7 @@ pub view Nights(on.pick: Int, on.close) {
   live parked = game.progress.summary_from(day_shift.size)
 
   // This always leads on to a night that hasn't been parked.
-  live new_night = game.progress.first_unparked(max(game.number + 1, day_shift.size))
+  live new_night = game.progress.first_unparked(max((game.number else 0) + 1, day_shift.size))
 
   // An entry goes by the number of the level that it opens, since another tab can add to the list.
   live entries = [@new_night].list() + @parked.map(night => night.level)
@@ -55,7 +55,7 @@ view Entry(number: Int, edit focused: Int?, children: view(), on.pick: Int) {
     <button
       id="level-{number}"
       class="plain"
-      aria-current={if number == game.number { "true" } else { "false" }}
+      aria-current={if game.number == some(number) { "true" } else { "false" }}
       on.focus={@focused = number}
       on.click={on.pick(number)}
     >

@@ -15,7 +15,7 @@ pub view Picker(on.pick: Int, on.nights, on.workshop) {
         class="plain"
         class.parked={is_parked}
         aria-label="{index + 1}. {level.title}{standing}"
-        aria-current={if index == game.number { "true" } else { "false" }}
+        aria-current={if game.number == some(index) { "true" } else { "false" }}
         data-tip={level.title}
         on.click={on.pick(index)}
       >
@@ -28,7 +28,7 @@ pub view Picker(on.pick: Int, on.nights, on.workshop) {
     <button
       class="plain"
       aria-label="Night shift"
-      aria-current={if is_night(game.number) { "true" } else { "false" }}
+      aria-current={if game.number is some(open) and is_night(open) { "true" } else { "false" }}
       aria-haspopup="dialog"
       data-tip="Night shift: a new garage, or one that you've parked"
       on.click={on.nights()}
@@ -38,6 +38,7 @@ pub view Picker(on.pick: Int, on.nights, on.workshop) {
     <button
       class="plain workshop"
       aria-label="Workshop"
+      aria-current={if game.number is none { "true" } else { "false" }}
       aria-haspopup="dialog"
       data-tip="Workshop: make a garage of your own, and share it"
       on.click={on.workshop()}

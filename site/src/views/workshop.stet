@@ -3,9 +3,12 @@ import icons { Icon }
 import widgets/dialog { Dialog }
 import ../draft
 import ../game
-import ../rules/layout
+import ../notices
+import ../rules/inspection { Approved }
+import ../rules/layout { Design }
 import ./blueprint { Blueprint }
 import ./pieces { Pieces }
+import ./shapes { Shapes }
 
 fn press(event: KeyEvent) {
   // A field that's being typed in has an Undo of its own.
@@ -19,7 +22,21 @@ fn press(event: KeyEvent) {
   event.prevent_default()
 }
 
-pub view Workshop(on.close) {
+// If it doesn't pass, the workshop says why.
+fn approve(design: Design) -> Approved? {
+  inspection.approve(design) catch fault {
+    draft.refuse(notices.on_fault(design.layout, fault))
+    return none
+  }
+}
+
+pub view Workshop(on.play: Approved, on.close) {
+  live has_faults = not draft.report.faults.is_empty()
+
+  fn play(design: Design) {
+    if approve(design) is some(approved) { on.play(approved) }
+  }
+
   <Dialog class="workshop" aria-label="Workshop" on.close={on.close()} on.keydown={press(event)}>
     <header>
       // If a button had the focus, a brake or an Enter that's still down would press it.
@@ -57,8 +74,24 @@ pub view Workshop(on.close) {
           </div>
         </section>
         <section><h3>"Pieces"</h3><Pieces/></section>
+        <section><h3>"The bay's shape"</h3><Shapes/></section>
       </div>
     </div>
+    <footer>
+      <ul class="verdict" aria-label="Inspection" aria-live="polite">
+        for i, fault in draft.report.faults key i {
+          <li class="fault">
+            <Icon name={icons.circle_alert}/>{notices.on_fault(draft.plan, fault)}
+          </li>
+        }
+        if not @has_faults {
+          <li><Icon name={icons.circle_check}/>"It passes inspection."</li>
+        }
+      </ul>
+      <button class="primary" disabled={@has_faults} on.click={play(draft.design)}>
+        <Icon name={icons.play}/>"Play"
+      </button>
+    </footer>
   </Dialog>
 }
 
