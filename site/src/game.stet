@@ -5,6 +5,7 @@ import ./pilot { Control }
 import ./rules/inspection { Approved }
 import ./rules/level { Hint }
 import ./rules/levels
+import ./rules/logbook { Logbook }
 import ./rules/progress { Progress }
 import ./rules/thrusters { Controls, ticks_per_second }
 import ./rules/ticket { Stamp, has_earned }
@@ -19,6 +20,10 @@ const longest_frame_ms = 100.0
 
 live saved = storage.slot("progress", Progress {})
 pub live progress = @saved.value
+
+// This has a key of its own, or a tab that's still on an older page would drop it as it saved.
+live saved_logbook = storage.slot("logbook", Logbook {})
+pub live logbook = @saved_logbook.value
 
 type Choice = numbered(Int) | home_made(Approved)
 
@@ -110,9 +115,11 @@ fn finish() {
   @hint = none
   @valet = none
   if @had_valet { return }
-  level_number = @number else return
   earned = @stamps
-  @saved.change(it => it.record(level_number, earned))
+  match copy @choice {
+    :numbered(level_number) => @saved.change(it => it.record(level_number, earned))
+    :home_made(approved) => @saved_logbook.change(it => it.record(approved.design, earned))
+  }
 }
 
 task fly {

@@ -161,7 +161,9 @@ pub view Blueprint() {
     on.pointerleave={@pointer_at = none}
   >
     <Drawing plan={@shown}/>
-    <g class="culprits">if @shown == draft.plan { <Culprits/> }</g>
+    <g class="culprits">
+      if @shown == draft.plan { <Culprits/> }
+    </g>
     <Grips plan={@shown} selected={@selected} on.touch={@touched = value}/>
   </svg>
   <p class="readout">

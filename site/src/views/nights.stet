@@ -4,6 +4,7 @@ import widgets/dialog { Dialog }
 import widgets/list_keys
 import ../game
 import ../rules/levels { day_shift, title_of }
+import ../rules/ticket { Stamp }
 import ../words { stamp_name }
 
 pub view Nights(on.pick: Int, on.close) {
@@ -35,11 +36,7 @@ pub view Nights(on.pick: Int, on.close) {
       for night in @parked key night.level {
         <Entry number={night.level} focused={edit @focused} on.pick={on.pick(value)}>
           <b>{title_of(night.level)}</b>
-          <span class="stamps">
-            for stamp in night.stamps {
-              <span><Icon name={icons.badge_check}/>{stamp_name(stamp)}</span>
-            }
-          </span>
+          <Stamps stamps={night.stamps}/>
         </Entry>
       }
     </ul>
@@ -48,6 +45,14 @@ pub view Nights(on.pick: Int, on.close) {
     }
     <footer><button on.click={on.close()}>"Close"</button></footer>
   </Dialog>
+}
+
+pub view Stamps(stamps: [Stamp]) {
+  <span class="stamps">
+    for stamp in stamps {
+      <span><Icon name={icons.badge_check}/>{stamp_name(stamp)}</span>
+    }
+  </span>
 }
 
 view Entry(number: Int, edit focused: Int?, children: view(), on.pick: Int) {

@@ -26,7 +26,7 @@ p, h2, h3, dl, dd, ol, ul, li { margin: 0; padding: 0; color: inherit }
 small { color: var(--faint); font-size: 11px; font-weight: 400; letter-spacing: 0; text-transform: none }
 hgroup { gap: 0; text-align: center }
 hgroup p { color: var(--faint); font-size: 10.5px; letter-spacing: 0.14em; text-transform: uppercase }
-h2 { font-family: inherit; font-size: 18px; font-weight: 700; line-height: 1.3 }
+h2 { font-family: inherit; font-size: 18px; font-weight: 700; line-height: 1.3; overflow-wrap: anywhere; white-space: pre-wrap }
 section, footer, .comparison { padding-top: 7px; border-top: var(--rule) }
 
 h3 {

@@ -7,6 +7,7 @@ import ../notices
 import ../rules/inspection { Approved }
 import ../rules/layout { Design }
 import ./blueprint { Blueprint }
+import ./parked { ParkedGarages }
 import ./pieces { Pieces }
 import ./shapes { Shapes }
 
@@ -75,6 +76,7 @@ pub view Workshop(on.play: Approved, on.close) {
         </section>
         <section><h3>"Pieces"</h3><Pieces/></section>
         <section><h3>"The bay's shape"</h3><Shapes/></section>
+        <section><h3>"Garages you've parked"</h3><ParkedGarages on.pick={play(value)}/></section>
       </div>
     </div>
     <footer>
