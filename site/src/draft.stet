@@ -77,7 +77,7 @@ pub fn make(change: Edit) {
 
 pub fn retitle(text: Str) {
   if not title.fits(text) {
-    @refusal = "A title can have up to {title.most_characters} characters."
+    @refusal = notices.long_title
     return
   }
 

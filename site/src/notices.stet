@@ -4,6 +4,7 @@ import ./rules/fault { Fault }
 import ./rules/layout { Layout, most_obstacles }
 import ./rules/plane { Point }
 import ./rules/pose { Pose }
+import ./rules/title { most_characters }
 import ./words { capital, fin_side }
 
 pub fn piece_name(plan: Layout, piece: Piece) -> Text {
@@ -24,6 +25,8 @@ pub fn whereabouts(plan: Layout, piece: Piece) -> Text {
   :obstacle(index) = piece else return start
   "{start} to {coordinates(Point { x: plan.obstacles[index].right, y: plan.obstacles[index].bottom })}"
 }
+
+pub const long_title = "A title can have up to {most_characters} characters."
 
 pub fn on_refusal(refusal: Refusal) -> Text {
   match refusal {
@@ -49,6 +52,7 @@ pub fn on_fault(plan: Layout, fault: Fault) -> Text {
     :cramped_entrance => "The ship has no room at the entrance."
     :no_shape => "No shape is chosen for the bay."
     :shape_not_offered => "The shape that's chosen for the bay is no longer on offer."
+    :long_title => long_title
     :valet_failed => "The valet couldn't park in this bay without a scrape."
   }
 }

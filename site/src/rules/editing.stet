@@ -45,6 +45,7 @@ pub fn culprits(layout: Layout, found: Fault) -> List<Piece> {
     })
     :crowded(a, b) => [mouth_of(a), mouth_of(b)]
     :cramped_entrance => [:entrance]
+    :long_title => []
     :no_shape | :shape_not_offered | :valet_failed => [:bay]
   }
 }

@@ -1,4 +1,4 @@
-// What can be wrong with a layout.
+// What can be wrong with a design.
 import ./garage { are_apart, interior }
 import ./gate { Gate, Mouth }
 import ./layout { Layout }
@@ -13,6 +13,7 @@ pub type Fault =
   | cramped_entrance
   | no_shape
   | shape_not_offered
+  | long_title
   | valet_failed
 
 // The faults that keep a ship from flying in a layout at all.

@@ -4,8 +4,10 @@ import ./fault { Fault }
 import ./garage { Garage }
 import ./layout { Design, Layout }
 import ./level { Level }
+import ./link
 import ./survey
 import ./thrusters { ticks_per_second }
+import ./title
 
 const memo = "This one isn't on the city's plans. It passed inspection, though. I checked twice."
 
@@ -30,10 +32,16 @@ pub fn report_on(layout: Layout) -> Report {
   Report { faults, offers }
 }
 
-pub type Approved { pub readonly design: Design, pub readonly level: Level }
+// `fragment` is what follows the `#` of its link.
+pub type Approved {
+  pub readonly design: Design,
+  pub readonly level: Level,
+  pub readonly fragment: Text,
+}
 
 // The valet flies it once, out of sight, so a slip in the survey can't let a bad garage through.
 pub fn approve(design: Design) -> Approved {
+  if not title.fits(design.title) { fail Fault.long_title }
   layout = design.layout
   report = report_on(layout)
   if report.faults.first() is some(first) { fail first }
@@ -48,7 +56,7 @@ pub fn approve(design: Design) -> Approved {
   }
 
   if not passes_test_flight(level) { fail Fault.valet_failed }
-  Approved { design, level }
+  Approved { design, level, fragment: link.fragment_for(design) }
 }
 
 fn passes_test_flight(level: Level) -> Bool {
