@@ -1,5 +1,6 @@
 // The page's frame, and the keys and buttons that work the game.
 import icons { Icon }
+import router
 import widgets/shortcuts { Command }
 import widgets/tooltips { Tooltips }
 import ./game
@@ -73,6 +74,17 @@ fn open_garage(number: Int) {
 fn play_home_made(approved: Approved) {
   back_to_game()
   game.open_home_made(approved)
+}
+
+// A link is opened when the page loads, and when one is pasted into the address or reached by Back.
+task follow_address {
+  restart on router.fragment()
+
+  if router.fragment() == game.fragment { return }
+  @dialog = none
+  pause.end()
+  take_the_keys()
+  game.open_link(router.fragment())
 }
 
 // If a button kept the focus, the brake would press it again.

@@ -1,10 +1,13 @@
 // The game that's being played.
 import storage
+import ./address
+import ./notices
 import ./pause
 import ./pilot { Control }
 import ./rules/inspection { Approved }
 import ./rules/level { Hint }
 import ./rules/levels
+import ./rules/link
 import ./rules/logbook { Logbook }
 import ./rules/progress { Progress }
 import ./rules/thrusters { Controls, ticks_per_second }
@@ -32,6 +35,12 @@ var choice = Choice.numbered(@progress.first_unparked(0))
 // It's none in a home-made garage.
 pub live number = if @choice is :numbered(it) { some(it) } else { none }
 
+// What the page's address has after its `#`.
+pub live fragment = if @choice is :home_made(approved) { approved.fragment } else { "" }
+
+// Why a link didn't open.
+pub var link_trouble: Text? = none
+
 pub live level = match @choice {
   :numbered(it) => levels.numbered(it)
   :home_made(approved) => approved.level
@@ -48,14 +57,33 @@ pub var had_valet = false
 pub live is_valet_flying = @valet is not none
 pub live stamps = Stamp.all.filter(stamp => not @had_valet and has_earned(@visit, stamp))
 
-pub fn open(number: Int) {
-  @choice = :numbered(number)
+pub fn open(number: Int) { switch_to(:numbered(number)) }
+pub fn open_home_made(approved: Approved) { switch_to(:home_made(approved)) }
+
+fn switch_to(take chosen: Choice) {
+  @choice = chosen
+  @link_trouble = none
+  address.show(@fragment)
   restart()
 }
 
-pub fn open_home_made(approved: Approved) {
-  @choice = :home_made(approved)
-  restart()
+// Opens what an address has after its `#`. If that's no garage, the first unparked one opens.
+pub fn open_link(fragment: Str) {
+  claim never uses Storage.set
+
+  design = link.design_in(fragment)
+    else return open_usual(if fragment.is_empty() { none } else { some(notices.damaged_link) })
+
+  approved = inspection.approve(design) catch fault {
+    return open_usual(notices.on_failed_link(design.layout, fault))
+  }
+
+  open_home_made(approved)
+}
+
+fn open_usual(trouble: Text?) {
+  open(@progress.first_unparked(0))
+  @link_trouble = trouble
 }
 
 pub fn open_next() {

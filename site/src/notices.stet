@@ -56,3 +56,9 @@ pub fn on_fault(plan: Layout, fault: Fault) -> Text {
     :valet_failed => "The valet couldn't park in this bay without a scrape."
   }
 }
+
+pub const damaged_link = "That link is cut short or damaged, so here's your usual garage."
+
+pub fn on_failed_link(plan: Layout, fault: Fault) -> Text {
+  "That link's garage fails inspection, so here's your usual one. {on_fault(plan, fault)}"
+}

@@ -31,7 +31,7 @@ test "Two Rooms offers three shapes, and the valet parks the last by A, B backwa
   tab = open_draft(two_rooms())
   expect offers(tab) == ["medium mirrored par 1", "large as built par 1", "small as built par 3"]
   expect verdict(tab) == ["No shape is chosen for the bay."] and marked(tab) == ["Bay"]
-  expect tab.is_disabled("Play")
+  expect tab.is_disabled("Play") and tab.is_disabled("Share")
   expect tab.attribute(css(".shapes button:first-child .stencil"), "transform")
     == "translate(600 250) rotate(0) scale(-2 2)"
 
@@ -108,13 +108,13 @@ test "each mistake has its own sentence and its culprits, until it's undone" {
     }
   }
 
-  expect tab.is_disabled("Play")
+  expect tab.is_disabled("Play") and tab.is_disabled("Share")
   expect chosen(tab).is_empty() and tab.is_visible("Chosen: large, as built, dome up.")
   for _ in 0..5 {
     if saved_draft(tab) != good { tab.click("Undo") }
   }
 
-  expect tab.is_enabled("Play")
+  expect tab.is_enabled("Play") and tab.is_enabled("Share")
   expect verdict(tab) == ["It passes inspection."] and marked(tab).is_empty()
   expect chosen(tab) == ["large as built par 1"]
 }

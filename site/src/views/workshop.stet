@@ -1,6 +1,7 @@
 // The workshop, where a player lays out a garage.
 import icons { Icon }
 import widgets/dialog { Dialog }
+import ../address
 import ../draft
 import ../game
 import ../notices
@@ -10,6 +11,7 @@ import ./blueprint { Blueprint }
 import ./parked { ParkedGarages }
 import ./pieces { Pieces }
 import ./shapes { Shapes }
+import ./share { Share }
 
 fn press(event: KeyEvent) {
   // A field that's being typed in has an Undo of its own.
@@ -33,6 +35,13 @@ fn approve(design: Design) -> Approved? {
 
 pub view Workshop(on.play: Approved, on.close) {
   live has_faults = not draft.report.faults.is_empty()
+
+  // The link that's being shown.
+  var link: Text? = none
+
+  fn share() {
+    @link = approve(draft.design).map(approved => address.link_to(approved.fragment))
+  }
 
   fn play(design: Design) {
     if approve(design) is some(approved) { on.play(approved) }
@@ -90,11 +99,13 @@ pub view Workshop(on.play: Approved, on.close) {
           <li><Icon name={icons.circle_check}/>"It passes inspection."</li>
         }
       </ul>
+      <button disabled={@has_faults} on.click={share()}><Icon name={icons.share_2}/>"Share"</button>
       <button class="primary" disabled={@has_faults} on.click={play(draft.design)}>
         <Icon name={icons.play}/>"Play"
       </button>
     </footer>
   </Dialog>
+  if @link is some(text) { <Share link={text} on.close={@link = none}/> }
 }
 
 // A button that's really disabled would drop the focus after the last step.
