@@ -2,7 +2,7 @@
 h2, p, ul { margin: 0; color: inherit }
 h2 { outline: none }
 h3 { margin: 14px 0 4px; color: #ffd23f; font-size: 0.8rem; letter-spacing: 0.08em; text-transform: uppercase }
-h2 + p, .changes { margin-top: 8px }
+h2 + p, p + p, .changes { margin-top: 8px }
 ul { display: grid; gap: 3px 16px; padding: 0; list-style: none }
 li { display: flex; align-items: center; gap: 7px; margin: 0; color: var(--muted-foreground) }
 b { color: var(--foreground); white-space: nowrap }

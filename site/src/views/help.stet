@@ -42,6 +42,16 @@ pub view Help(children: view(), on.close) {
     <ul class="conditions">
       for stamp in Stamp.all { <li><b>"{stamp_name(stamp)}."</b>{condition(stamp)}</li> }
     </ul>
+    <h3>"The workshop"</h3>
+    <p>
+      "Make a garage of your own, from nothing or from a copy of this one. Add walls, cars and gates, and move them by dragging, with the arrow keys, or by typing their places. "
+      "Then pick the bay's shape, from those that can really get there. "
+      "Once it passes inspection, Play opens it, and Share gives a link that holds all of it."
+    </p>
+    <p>
+      "Its stamps belong to its layout and shape, so you can rename it, but any other change makes a new garage. "
+      "The workshop lists those that you've parked."
+    </p>
     <h3 class="wide-only">"Keys"</h3>
     <div class="wide-only">children()</div>
     <footer><button class="primary" on.click={on.close()}>"Understood"</button></footer>

@@ -1,10 +1,9 @@
 import test_tabs { css, open_tab, role, wait }
-import ../helpers { hold, open_game, open_workshop, position }
+import ../helpers { hold, open_draft, open_game, open_workshop, position }
+import ../rules/link { largest, shared_rooms, zoe }
 import ../rules/title { longest_emoji }
 
 with test_tabs
-
-const zoe = "<b>Zoë & Harv</b> #1?"
 
 test "typing a title restarts, mutes and flies nothing, and the title survives a reload" {
   set_time_limit(120s)
@@ -80,4 +79,52 @@ test "the draft can still be edited when nothing more can be saved" {
   tab.set_storage_full(true)
   tab.click("Copy the open garage")
   expect tab.value("Title") == "Visitor Parking"
+}
+
+test "the regulations explain the workshop" {
+  tab = open_game()
+  tab.click("Help")
+  expect tab.is_visible("The workshop") and tab.has_text(role(:dialog), "Share gives a link")
+}
+
+test "no key reaches the game from the workshop, even once the control that had the focus has gone" {
+  set_time_limit(120s)
+  tab = open_draft(shared_rooms().layout)
+  tab.click("Close")
+  hold(tab, "up", 1s)
+  tab.click("Workshop")
+
+  // Measuring moves this test to Chromium.
+  expect tab.bounding_box(role(:dialog)).height > 0.0
+  paused_at = position(tab)
+  tab.click("Start empty")
+  tab.click("Undo")
+  tab.focus(each("Play", "large, as built, dome up, par 1"))
+  tab.press("ctrl+y")
+  for key in ["backspace", "r", "v", "m", "left"] { tab.press(key) }
+  expect position(tab) == paused_at and tab.count(css(".held")) == 0
+  tab.press("escape")
+  expect tab.is_visible("Unmute") and tab.is_focused(css("main"))
+}
+
+test "on a phone, the picture and Play are both on the screen, and a long title fits the ticket" {
+  set_time_limit(120s)
+  (width, height) = each((360, 640), (390, 800), (844, 390))
+  tab = open_draft(largest().layout, title: "W".repeat(40))
+  tab.resize(width, height)
+  expect not tab.overflows_horizontally(css("dialog, .panel"))
+  for part in [css(".blueprint"), css(".panel"), "Play", "Close"] {
+    box = tab.bounding_box(part)
+    expect box.height > 30.0
+      and box.y + box.height <= F64(height)
+      and box.x + box.width <= F64(width)
+  }
+
+  tab.click("Play")
+  expect not tab.overflows_horizontally(css("html, .ticket"))
+}
+
+test "clicking about in the workshop at random breaks nothing" {
+  set_time_limit(120s)
+  open_draft(shared_rooms().layout).run_random_steps(40)
 }
