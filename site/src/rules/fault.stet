@@ -3,7 +3,7 @@ import ./garage { are_apart, interior }
 import ./gate { Gate, Mouth }
 import ./layout { Layout }
 import ./plane { Point, Rect, meter }
-import ./room { are_exclusive }
+import ./room { are_exclusive, is_wholly_in_air }
 
 // A gate here stands for the mouth that's its entry.
 pub type Fault =
@@ -18,24 +18,44 @@ pub type Fault =
 
 // The faults that keep a ship from flying in a layout at all.
 pub fn in_structure(layout: Layout) -> List<Fault> {
-  claim if result.is_empty() {
-    every a in layout.ways() {
-      every b in layout.ways() { a == b or are_exclusive(a, b) }
-    }
-  }
+  claim result.has(:cramped_entrance) != is_wholly_in_air(layout.shell(), layout.ship())
 
   shell = layout.shell()
   ways = layout.ways()
-  var faults = List<Fault>()
-  for index, gate in ways {
-    if not is_backed(layout, gate.entry) { faults.push(:unbacked(gate)) }
-    if not shell.is_open(apron(gate.entry)) { faults.push(:obstructed(gate)) }
-    for earlier in ways[..index] {
-      if not are_apart(earlier, gate) { faults.push(:crowded(earlier, gate)) }
+  var faults =
+    ways.filter(gate => not is_backed(layout, gate.entry)).map(gate => Fault.unbacked(gate))
+  faults.append(
+    ways.filter(gate => not shell.is_open(apron(gate.entry))).map(gate => Fault.obstructed(gate))
+  )
+  faults.append(crowding(ways))
+  if not shell.is_open(layout.ship().bounds()) { faults.push(:cramped_entrance) }
+  faults
+}
+
+fn crowding(ways: [Gate]) -> List<Fault> {
+  claim every fault in result { fault is :crowded(a, b) and not are_exclusive(a, b) }
+  claim if result.is_empty() {
+    every later in 0..ways.size {
+      every earlier in 0..later { are_exclusive(ways[earlier], ways[later]) }
     }
   }
 
-  if not shell.is_open(layout.ship().bounds()) { faults.push(:cramped_entrance) }
+  var faults = List<Fault>()
+  for index, gate in ways {
+    invariant every fault in faults { fault is :crowded(a, b) and not are_exclusive(a, b) }
+    invariant if faults.is_empty() {
+      every later in 0..index {
+        every earlier in 0..later { are_exclusive(ways[earlier], ways[later]) }
+      }
+    }
+
+    faults.append(
+      ways[..index]
+        .filter(other => not are_apart(other, gate))
+        .map(other => Fault.crowded(other, gate))
+    )
+  }
+
   faults
 }
 

@@ -63,10 +63,29 @@ pub fn are_apart(a: Gate, b: Gate) -> Bool {
 }
 
 fn are_apart_for(a: Gate, b: Gate, pose: Pose) -> Bool {
+  claim result == every ship: Ship {
+    not (has_footprint(ship, pose) and is_partway_into(a, ship) and is_partway_into(b, ship))
+  }
+
   if pose.after(a.change) is none or pose.after(b.change) is none { return true }
   first = a.entry.porch(pose) else return true
   second = b.entry.porch(pose) else return true
+
+  // If they meet, a ship can be at the top left corner of what they share.
+  spec corner = Point {
+    x: max(first.left, second.left) / pose.bulk.step,
+    y: max(first.top, second.top) / pose.bulk.step,
+  }
+
+  prove if first.meets(second) {
+    is_partway_into(a, Ship { pose, at: corner }) and is_partway_into(b, Ship { pose, at: corner })
+  }
+
   not first.meets(second)
+}
+
+spec fn has_footprint(ship: Ship, pose: Pose) -> Bool {
+  ship.pose.bulk == pose.bulk and ship.pose.roof.is_sideways() == pose.roof.is_sideways()
 }
 
 pub fn Garage.is_open(self, box: Rect) -> Bool {

@@ -16,6 +16,12 @@ const memo = "This one isn't on the city's plans. It passed inspection, though. 
 pub data Report { faults: List<Fault>, offers: List<Bay>? }
 
 pub fn report_on(layout: Layout) -> Report {
+  claim if result.offers is some(bays) {
+    every bay in bays {
+      bay.arrival == layout.ship().pose and bay.center == layout.bay and not bay.route.is_empty()
+    }
+  }
+
   var faults = fault.in_structure(layout)
   offers = if faults.is_empty() {
     some(survey.bays(Garage(layout.blocks(), layout.gates()), layout.ship(), layout.bay))
@@ -41,6 +47,23 @@ pub type Approved {
 
 // The valet flies it once, out of sight, so a slip in the survey can't let a bad garage through.
 pub fn approve(design: Design) -> Approved {
+  // What's played is what was laid out, with the shape that was chosen, and it needs a gate.
+  claim if succeeds {
+    result.design == design
+      and result.level.garage.blocks == design.layout.blocks()
+      and result.level.garage.gates.size == 2 * design.layout.pairs.size
+      and (every gate in design.layout.gates() { result.level.garage.gates.has(gate) })
+      and result.level.entrance == design.layout.entrance
+      and result.level.bay.arrival == design.layout.ship().pose
+      and result.level.bay.center == design.layout.bay
+      and design.layout.shape == some(result.level.bay.pose)
+      and not result.level.bay.route.is_empty()
+  }
+
+  // These two are checked on every call.
+  claim if succeeds { passes_test_flight(result.level) }
+  claim if succeeds { link.design_in(result.fragment) == some(design) }
+
   if not title.fits(design.title) { fail Fault.long_title }
   layout = design.layout
   report = report_on(layout)

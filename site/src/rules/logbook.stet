@@ -33,6 +33,10 @@ pub fn key_of(layout: Layout) -> Layout {
 
 pub proof fn each_garage_has_a_key_of_its_own(a: Layout, b: Layout) {
   claim (key_of(a) == key_of(b)) == is_same_garage(a, b)
+
+  if is_same_garage(a, b) {
+    permutation_sorted(key_of(a).obstacles, key_of(b).obstacles, (x, y) => rank(x) < rank(y))
+  }
 }
 
 // It's none if the garage hasn't been parked.
