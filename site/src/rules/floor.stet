@@ -120,8 +120,10 @@ pub fn Floor.zone_at(self, mark: Point) -> Int? {
 // A mark that the ship can drift to without touching anything. It's none if the ship has no room.
 pub fn Floor.mark_by(self, ship: Ship) -> Point? {
   corner = mark_before(ship)
-  [Point {}, Point { x: 1 }, Point { y: 1 }, Point { x: 1, y: 1 }]
-    .map(offset => corner.plus(offset))
+
+  // The last four are for a ship that's right on the line of a mouth that faces left, or up.
+  [(0, 0), (1, 0), (0, 1), (1, 1), (-1, 0), (-1, 1), (0, -1), (1, -1)]
+    .map(((x, y)) => corner.plus(Point { x, y }))
     .first_where(mark => @zone_at(mark) is not none)
 }
 

@@ -186,3 +186,27 @@ test "the shapes and their pars are the model's, in crowded layouts" (seed: u32)
   set_time_limit(120s)
   expect_the_models_offers(random_layout(seed))
 }
+
+test "wherever a ship has room, its zone is the model's region" (seed: u32) {
+  set_time_limit(120s)
+  layout = random_layout(seed)
+  garage = Garage(layout.blocks(), layout.gates())
+  (map, survey) = (Atlas(garage, []), Survey(garage))
+  for pose in footprints {
+    var pairs = Set<(Int, Int)>()
+    for center, region in map.regions[Ship.resting(pose, Point {}).bounds().bottom_right()] {
+      ship = Ship { pose, at: Point { x: center.x / pose.bulk.step, y: center.y / pose.bulk.step } }
+      zone = survey.zone_of(ship) else panic("a ship at {center.x}, {center.y} is in no zone")
+      pairs.add((region, zone.number))
+    }
+
+    expect Set.of(pairs.keys().map(it => it.0)).size == pairs.size
+    expect Set.of(pairs.keys().map(it => it.1)).size == pairs.size
+  }
+}
+
+test "a ship whose center is right on a mouth's line has a way to the bay" {
+  garage = Garage(two_rooms().blocks(), two_rooms().gates())
+  route = route_to(garage, Ship.resting(Pose {}, at(38, 12)), bays_of(two_rooms())[0])
+  expect route == some([two_rooms().gates()[0]].list())
+}
