@@ -1,10 +1,10 @@
 import random { Rng }
 import ./atlas { Atlas }
 import ./fault
-import ./gate { Letter }
+import ./gate { Letter, Mouth }
 import ./layout { Layout, Obstacle, Pair, at, copy_of, is_allowed, pair, two_rooms, wall_at }
 import ./levels { numbered }
-import ./plane { Direction, opposite }
+import ./plane { Direction, meter, opposite }
 import ./pose { Bulk, Change }
 
 pub fn bays_of(layout: Layout) -> List<Bay> {
@@ -122,15 +122,31 @@ fn random_wall(edit rng: Rng, near: Point) -> Obstacle {
   }
 }
 
-// A place on an outer wall, or on the one that divides Two Rooms.
+// A place on an outer wall, on the one that divides Two Rooms, or out in the open.
 fn random_mouth(edit rng: Rng, facing: Direction) -> Point {
   (place, is_outer) = (random_place(edit rng), rng.chance(0.5))
+  if rng.chance(0.3) {
+    return at(between(edit rng, 12, 68), between(edit rng, 12, 38))
+  }
+
   match facing {
     :left => at(if is_outer { 78 } else { 38 }, place.y)
     :right => at(if is_outer { 2 } else { 42 }, place.y)
     :up => at(place.x, 48)
     :down => at(place.x, 2)
   }
+}
+
+// The least wall that a mouth needs, unless it's in an outer one.
+fn backing(mouth: Mouth) -> Obstacle? {
+  area = mouth.strip(-1)
+  Obstacle.between(
+    :concrete,
+    area.left / meter,
+    area.top / meter,
+    area.right / meter,
+    area.bottom / meter,
+  )
 }
 
 // A layout with no faults in its structure, and with walls crowded round its mouths and its bay.
@@ -145,8 +161,14 @@ pub fn random_layout(seed: Int) -> Layout {
     if not is_allowed(change, width) { continue }
     first = random_mouth(edit rng, facing)
     twin = random_mouth(edit rng, change.redirect(opposite(facing)))
-    layout.pairs.push(pair(Letter.all[layout.pairs.size], change, first, facing, width, twin))
-    if not fault.in_structure(layout).is_empty() { _ = layout.pairs.pop() }
+    added = pair(Letter.all[layout.pairs.size], change, first, facing, width, twin)
+    tried = Layout {
+      ..layout,
+      pairs: layout.pairs + [added],
+      obstacles: layout.obstacles + [added.gate().entry, added.gate().exit].filter_map(backing),
+    }
+
+    if fault.in_structure(tried).is_empty() { layout = tried }
   }
 
   for _ in 0..between(edit rng, 4, 24) {
