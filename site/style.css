@@ -43,6 +43,12 @@ h1 { margin: 0 auto 0 0; font-size: 1.35rem }
   .next { width: 100% }
 }
 
+/* A short window makes the page narrower, and the header still has to fit on one line. */
+@media (min-width: 861px) and (max-height: 720px) {
+  h1 { font-size: 1.1rem }
+  .picker .tool-name { display: none }
+}
+
 @media (max-width: 1180px) {
   .tool-name { display: none }
 }

@@ -20,7 +20,8 @@ text { text-anchor: middle; dominant-baseline: central }
 
 p { margin: 0 }
 .readout { display: flex; justify-content: space-between; gap: 12px; font-weight: 600; font-variant-numeric: tabular-nums }
-.pointer { color: var(--muted-foreground) }
+.invitation { font-weight: 400 }
+.pointer, .invitation { color: var(--muted-foreground) }
 .keys { color: var(--muted-foreground); font-size: 0.8rem }
 
 @media (pointer: coarse) {

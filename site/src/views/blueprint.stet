@@ -171,13 +171,13 @@ pub view Blueprint() {
       if @selected is some(piece) {
         {notices.whereabouts(@shown, piece)}
       } else {
-        "Nothing is selected."
+        <span class="invitation">"Drag a piece, or draw a wall on the floor."</span>
       }
     </span>
     if @pointer_at is some(at) { <span class="pointer">{notices.coordinates(at)}</span> }
   </p>
   <p id="blueprint-keys" class="keys">
-    "Drag a piece to move it, a corner to resize it, or the floor to draw a wall. "
+    "Drag a wall's corner to resize it. "
     "By keyboard, Space selects, the arrows move, Shift and the arrows resize, and Delete removes."
   </p>
 }
