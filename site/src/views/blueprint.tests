@@ -76,7 +76,8 @@ test "a click selects and changes nothing, and a corner resizes" {
   drag(tab, :mouse, at(42, 48), at(44, 22))
   expect saved_draft(tab).layout.obstacles == [wall_at(38, 2, 44, 22)]
   drag(tab, :mouse, at(10, 40), at(10, 40))
-  expect tab.is_visible("Drag a piece, or draw a wall on the floor.") and saved_draft(tab).layout.obstacles.size == 1
+  expect tab.is_visible("Drag a piece, or draw a wall on the floor.")
+    and saved_draft(tab).layout.obstacles.size == 1
 }
 
 test "a number that's still being typed goes to its own piece, when another is pressed" {

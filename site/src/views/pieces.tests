@@ -143,7 +143,8 @@ test "undoing the piece that's selected leaves nothing selected" {
   tab = open_workshop()
   tab.click(each("Add wall", "Add cars", "Add gate"))
   tab.click("Undo")
-  expect readout(tab) == "Drag a piece, or draw a wall on the floor." and not tab.is_visible("Remove")
+  expect readout(tab) == "Drag a piece, or draw a wall on the floor."
+    and not tab.is_visible("Remove")
 }
 
 test "a 41st wall and a sixth gate are each refused with a sentence" {

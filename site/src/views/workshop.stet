@@ -1,6 +1,7 @@
 // The workshop, where a player lays out a garage.
 import icons { Icon }
 import widgets/dialog { Dialog }
+import widgets/shortcuts { Command }
 import ../address
 import ../draft
 import ../game
@@ -13,16 +14,24 @@ import ./pieces { Pieces }
 import ./shapes { Shapes }
 import ./share { Share }
 
+type Move = undo | redo
+
+const commands: List<Command<Move>> = [
+  Command { id: :undo, label: "Undo", keys: "mod+z" },
+  Command { id: :redo, label: "Redo", keys: "mod+shift+z" },
+  Command { id: :redo, label: "Redo", keys: "mod+y" },
+]
+
+var listener = shortcuts.Listener()
+
 fn press(event: KeyEvent) {
   // A field that's being typed in has an Undo of its own.
-  if event.in_text_field or not (event.ctrl or event.meta) { return }
-  match event.key.lower_ascii() {
-    "z" if not event.shift => draft.step_back()
-    "z" | "y" => draft.step_forward()
-    else => return
+  if event.in_text_field { return }
+  match @listener.press(event, commands) {
+    some(:undo) => draft.step_back()
+    some(:redo) => draft.step_forward()
+    none => {}
   }
-
-  event.prevent_default()
 }
 
 // If it doesn't pass, the workshop says why.
