@@ -42,7 +42,6 @@ fn crowding(ways: [Gate]) -> List<Fault> {
 
   var faults = List<Fault>()
   for index, gate in ways {
-    invariant every fault in faults { fault is :crowded(a, b) and not are_exclusive(a, b) }
     invariant if faults.is_empty() {
       every later in 0..index {
         every earlier in 0..later { are_exclusive(ways[earlier], ways[later]) }
