@@ -48,6 +48,26 @@ pub fn Atlas.regions_round(self, landmark: Point, pose: Pose) -> Set<Region> {
   found
 }
 
+// A ship that's between the lines could move up and left until it's on two of them.
+pub fn Atlas.region_of(self, ship: Ship) -> Region {
+  (here, numbers) = (ship.center(), @regions[half_size(ship.pose)])
+  x = numbers.keys().map(at => at.x).filter(it => it <= here.x).max() else panic("it has no room")
+  y = numbers.keys().map(at => at.y).filter(it => it <= here.y).max() else panic("it has no room")
+  Region { pose: ship.pose, number: numbers[Point { x, y }] }
+}
+
+// A ship on the mouth's line, for each region from which one can take the gate.
+pub fn Atlas.ships_going_into(self, gate: Gate, pose: Pose) -> List<Ship> {
+  var ships = Map<Int, Ship>()
+  for at, number in @regions[half_size(pose)] {
+    if gate.entry.distance_to(at) == 0 and gate.entry.is_around(ship_at(at, pose).bounds()) {
+      ships[number] = ship_at(at, pose)
+    }
+  }
+
+  if pose.after(gate.change) is none { [] } else { ships.values() }
+}
+
 // A ship whose center is on a mouth's line is also on its twin's.
 fn Atlas.links_through(self, gate: Gate, pose: Pose) -> Set<Link> {
   var found = Set<Link>()

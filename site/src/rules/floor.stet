@@ -127,6 +127,8 @@ pub fn Floor.mark_by(self, ship: Ship) -> Point? {
     .first_where(mark => @zone_at(mark) is not none)
 }
 
+pub fn Floor.zone_of(self, ship: Ship) -> Int? { @zone_at(try @mark_by(ship)) }
+
 // The furthest that a ship can get straight out of a mouth, from the start of a lane to its end.
 pub fn Floor.way_out(self, lane: Lane) -> Point {
   var depth = 0

@@ -27,8 +27,7 @@ fn Survey.floor_for(self, pose: Pose) -> read Floor {
 data Zone { pose: Pose, number: Int }
 
 fn Survey.zone_of(self, ship: Ship) -> Zone? {
-  floor = @floor_for(ship.pose)
-  Zone { pose: ship.pose, number: try floor.zone_at(try floor.mark_by(ship)) }
+  Zone { pose: ship.pose, number: try @floor_for(ship.pose).zone_of(ship) }
 }
 
 // A straight way through a gate.
