@@ -6,6 +6,7 @@ import ./plane { Direction, Point, meter }
 import ./pose { Pose }
 import ./ship { Ship }
 import ./thrusters { Controls, Warmth, accelerate, is_flyable, ticks_per_second, warmed }
+import ./towing
 
 // A slower touch than this, in meters a second, leaves no mark.
 const scraping_speed = 3
@@ -16,6 +17,10 @@ pub fn pose_after(arrival: Pose, gates: [Gate]) -> Pose? {
   (try pose_after(arrival, gates[..gates.size - 1])).after(last.change)
 }
 
+// A gate that was taken, and the ship as it was just before.
+data Passage { gate: Gate, entered: Ship }
+
+// `passages` has one for each gate that hasn't been undone, in order.
 pub type Flight {
   pub readonly garage: Garage,
   pub readonly arrival: Pose,
@@ -23,6 +28,7 @@ pub type Flight {
   pub readonly gates_taken: List<Gate> = [],
   pub readonly scrapes: Int = 0,
   warmth: Warmth = 0,
+  passages: List<Passage> = [],
 }
   claim @garage.has_room_for(@ship)
   // Nothing but the gates on its ticket has changed the ship.
@@ -39,8 +45,8 @@ pub fn Flight.new(garage: Garage, ship: Ship) -> Flight {
 }
 
 pub fn Flight.tick(edit self, controls: Controls) {
-  // The thrusters act, and the ship makes one short move along each axis. Nothing else moves it, or
-  // puts a gate on its ticket.
+  // The thrusters act, and the ship makes one short move along each axis. Nothing else in a tick
+  // moves it, or puts a gate on its ticket.
   spec warmth = warmed(old @warmth, controls)
   spec pushed = accelerate(old @ship.velocity, controls, old @ship.pose.bulk, warmth)
   spec across = Point { x: pushed.x / ticks_per_second }
@@ -61,6 +67,15 @@ pub fn Flight.tick(edit self, controls: Controls) {
   x = @glide(Point { x: 1 }, velocity.x)
   y = @glide(Point { y: 1 }, velocity.y)
   @ship.velocity = Point { x, y }
+}
+
+// Takes back the latest gate that hasn't been undone, and returns it. It's none if there isn't one.
+pub fn Flight.tow(edit self) -> Gate? {
+  Passage { gate, entered } = try @passages.pop()
+  @ship = towing.set_down(@garage, gate.entry, entered)
+  @gates_taken.push(gate.reversed())
+  @warmth = 0
+  gate
 }
 
 // The flight a tick later, for claims to compare with.
@@ -153,6 +168,12 @@ fn Flight.try_move(edit self, steps: Point) -> Bool {
   if @garage.doorway(@ship) is some(gate) and gate.entry.distance_to(moved.center()) < 0 {
     carried = gate.carry(moved) else return false
     if not @garage.has_room_for(carried) { return false }
+    if @passages.last() is some(latest) and latest.gate == gate.reversed() {
+      _ = @passages.pop()
+    } else {
+      @passages.push(Passage { gate, entered: @ship })
+    }
+
     @gates_taken.push(gate)
     @ship = carried
     return true

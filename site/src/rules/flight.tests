@@ -104,3 +104,10 @@ test "a gate is listed as the ship's center passes the mouth, and not while it's
     velocity: Point { x: 1_200 },
   }
 }
+
+test "a towed ship sets off as gently as one that has just arrived" {
+  var flight = two_floors(:mirror)
+  hold(edit flight, right, 2)
+  expect flight.tow() == some(flight.garage.gates[0])
+  expect flight.ticked(right).ship == Flight(flight.garage, flight.ship).ticked(right).ship
+}

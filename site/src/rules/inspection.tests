@@ -9,7 +9,7 @@ import ./survey {
 import ./thrusters { Controls }
 import ./visit { Visit }
 
-fn level_of(layout: Layout, shape: Pose) -> Level {
+pub fn level_of(layout: Layout, shape: Pose) -> Level {
   approve(Design { title: "", layout: Layout { ..layout, shape } }).level
 }
 

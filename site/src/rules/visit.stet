@@ -1,6 +1,7 @@
 // One attempt at parking: a flight, the bay that it's aiming for, and whether it has counted.
 import ./bay { Bay, has_whole_ship }
 import ./flight { Flight }
+import ./gate { Gate }
 import ./plane { meter }
 import ./room { has_speck, shows_at }
 import ./ship { Ship }
@@ -84,4 +85,14 @@ pub fn Visit.tick(edit self, controls: Controls) {
   @flight.tick(controls)
   is_settling = @bay.holds(@flight.ship) and is_nearly_still(@flight.ship)
   @settled_ticks = if is_settling and not controls.is_thrusting() { @settled_ticks + 1 } else { 0 }
+}
+
+// What came of asking for a tow.
+pub type Tow = took_back(Gate) | no_gate | already_parked
+
+pub fn Visit.tow(edit self) -> Tow {
+  if @is_parked() { return :already_parked }
+  gate = @flight.tow() else return :no_gate
+  @settled_ticks = 0
+  :took_back(gate)
 }

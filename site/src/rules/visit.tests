@@ -1,8 +1,15 @@
+import random
 import ./bay { Clearance }
+import ./flight { pose_after }
 import ./garage { Garage }
 import ./gate { Gate, Mouth }
+import ./inspection { level_of }
+import ./level { Level }
+import ./levels { numbered }
 import ./plane { Point }
 import ./pose { Bulk, Pose }
+import ./survey { bays_of, random_layout }
+import ./ticket
 
 const center = Point { x: 40, y: 25 }
 const fitting = Pose { bulk: :large, is_mirrored: true }
@@ -62,4 +69,82 @@ test "clearance is measured on each side" {
   // The bay leaves 1 m all round, and this ship is 1 m right of its center and 2 m below it.
   expect large_mirrored_bay().clearance(Ship.resting(fitting, Point { x: 41, y: 27 }))
     == Clearance { left: 20_000, right: 0, top: 30_000, bottom: -10_000 }
+}
+
+// The valet flies until the visit is so.
+fn flown_until(level: Level, is_done: fn(Visit) -> Bool) -> Visit {
+  var visit = level.begin(), valet = level.valet() else panic("there's no way to the bay")
+  while not is_done(visit) { visit.tick(valet.steer(visit.flight)) }
+  visit
+}
+
+test "a tow on the last tick before parking starts the count again, and after that there's none" {
+  level = numbered(0)
+  var visit = flown_until(level, it => it.settled_ticks == settling_ticks - 1)
+  var parked = copy visit
+  expect visit.tow() == :took_back(level.bay.route[1]) and visit.settled_ticks == 0
+
+  parked.tick(Controls { is_braking: true })
+  before = copy parked
+  expect parked.tow() == :already_parked and parked == before
+}
+
+// Asks for a tow, and compares it with the ticket.
+fn expect_tow(level: Level, edit visit: Visit) {
+  before = copy visit
+  lines = ticket.lines(before.flight.gates_taken)
+  outcome = visit.tow()
+  latest = lines.find_last_where(line => not line.is_undone) else {
+    expect outcome == :no_gate and visit == before
+    return
+  }
+
+  (gate, flight) = (lines[latest].gate, visit.flight)
+  expect outcome == :took_back(gate) and flight.scrapes == before.flight.scrapes
+  expect pose_after(flight.arrival, flight.gates_taken[..latest]) == some(flight.ship.pose)
+  expect flight.ship.velocity == Point {}
+  expect flight.gates_taken == before.flight.gates_taken + [gate.reversed()]
+  expect ticket.lines(flight.gates_taken)[latest..].all(line => line.is_undone)
+  expect 0 <= gate.entry.distance_to(flight.ship.center()) <= 74_000
+
+  // There's still a way to the bay, and a ship that's left alone stays put.
+  if level.hint(flight) is :take_gate(next) { expect next.admits(flight.ship.pose) }
+  expect flight.ticked(Controls {}) == flight
+}
+
+// Goes some of the valet's way. Then it flies at random, and is towed now and then, until it has
+// been towed all the way back.
+fn expect_tows_to_follow_the_ticket(level: Level, seed: Int) {
+  var rng = random.new(seed)
+  count = 1 + rng.below(level.bay.route.size)
+  var visit = flown_until(level, it => it.flight.gates_taken.size == count)
+  for turn in 0..60 {
+    if visit.is_parked() { return }
+    if turn >= 30 or rng.chance(0.15) {
+      expect_tow(level, edit visit)
+    } else {
+      controls = Controls { x: rng.below(3) - 1, y: rng.below(3) - 1 }
+      for _ in 0..rng.below(300) { visit.tick(controls) }
+    }
+  }
+
+  expect visit.flight.ship.pose == level.bay.arrival
+  expect ticket.lines(visit.flight.gates_taken).all(line => line.is_undone)
+}
+
+test "each tow takes back the ticket's latest standing gate, in the game's own garages" (
+  number: u8,
+  seed: u32,
+) {
+  set_time_limit(120s)
+  expect_tows_to_follow_the_ticket(numbered(Int(number) % 16), seed)
+}
+
+test "each tow takes back the ticket's latest standing gate, in crowded layouts" (seed: u32) {
+  set_time_limit(120s)
+  layout = random_layout(seed)
+  expect_tows_to_follow_the_ticket(
+    level_of(layout, (bays_of(layout).last() else return).pose),
+    seed,
+  )
 }
