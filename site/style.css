@@ -32,6 +32,7 @@ h1 { margin: 0 auto 0 0; font-size: 1.35rem }
 .play { display: grid; align-content: start; gap: 12px }
 .window { position: relative }
 .tools { display: flex; gap: 2px }
+.tools button { min-width: 0; padding-inline: 8px }
 .next { min-height: 48px; padding-inline: 20px; font-weight: 700 }
 
 @media (max-width: 860px) {
@@ -39,8 +40,12 @@ h1 { margin: 0 auto 0 0; font-size: 1.35rem }
   main > header { gap: 6px 0 }
   h1 { font-size: min(1.1rem, 3.7vw) }
   .tools { gap: 0 }
-  .tools button { min-width: 0; padding-inline: 8px }
   .next { width: 100% }
+}
+
+/* On a narrow phone the heading wraps, since a row for the tools would push the pad off the screen. */
+@media (max-width: 860px) and (orientation: portrait) {
+  h1 { flex: 1; line-height: 1.15 }
 }
 
 /* A short window makes the page narrower, and the header still has to fit on one line. */
@@ -49,7 +54,7 @@ h1 { margin: 0 auto 0 0; font-size: 1.35rem }
   .picker .tool-name { display: none }
 }
 
-@media (max-width: 1180px) {
+@media (max-width: 1180px), (max-height: 640px) {
   .tool-name { display: none }
 }
 

@@ -21,12 +21,13 @@ import ./views/workshop { Workshop }
 
 with Speaker = BrowserSpeaker {}
 
-type Action = restart | hint | valet | next | sound | help
+type Action = restart | tow | hint | valet | next | sound | help
 type Dialog = help | nights | workshop
 
 const commands: List<Command<Action>> = [
   Command { id: :restart, label: "Start this garage again", keys: "r" },
   Command { id: :restart, label: "Start again, on any keyboard layout", keys: "backspace" },
+  Command { id: :tow, label: "Get a tow back through the last gate", keys: "t" },
   Command { id: :hint, label: "Ask which gate to take next", keys: "h" },
   Command { id: :valet, label: "Watch the valet do it from the start", keys: "v" },
   Command { id: :next, label: "Go on, once you've parked", keys: "enter" },
@@ -41,6 +42,7 @@ fn run(chosen: Action) {
   take_the_keys()
   match chosen {
     :restart => game.restart()
+    :tow => game.ask_for_tow()
     :hint => game.ask_for_hint()
     :valet => game.call_valet()
     :next => if game.visit.is_parked() { game.open_next() }
@@ -121,6 +123,7 @@ view Page() {
       <Picker on.pick={open_garage(value)} on.nights={show(:nights)} on.workshop={show(:workshop)}/>
       <div class="tools">
         <Tool does={:restart} name="Restart"><Icon name={icons.undo_2}/></Tool>
+        <Tool does={:tow} name="Tow"><Icon name={icons.truck}/></Tool>
         <Tool does={:hint} name="Hint"><Icon name={icons.lightbulb}/></Tool>
         <Tool does={:valet} name="Valet"><Icon name={icons.concierge_bell}/></Tool>
         <Tool does={:help} name="Help"><Icon name={icons.circle_question_mark}/></Tool>

@@ -13,6 +13,7 @@ import ./rules/progress { Progress }
 import ./rules/thrusters { Controls, ticks_per_second }
 import ./rules/ticket { Stamp, has_earned }
 import ./rules/valet { Valet }
+import ./rules/visit { Tow }
 import ./sounds
 import ./speaker { Speaker }
 
@@ -54,6 +55,9 @@ pub var hint: Hint? = none
 var valet: Valet? = none
 pub var had_valet = false
 
+// What came of asking for a tow, until the attendant has something newer to say.
+pub var tow: Tow? = none
+
 pub live is_valet_flying = @valet is not none
 pub live stamps = Stamp.all.filter(stamp => not @had_valet and has_earned(@visit, stamp))
 
@@ -93,12 +97,23 @@ pub fn open_next() {
 pub fn restart() {
   @visit = @level.begin()
   @hint = none
+  @tow = none
   @valet = none
   @had_valet = false
 }
 
 pub fn ask_for_hint() {
-  if not @visit.is_parked() { @hint = @level.hint(@visit.flight) }
+  if @visit.is_parked() { return }
+  @hint = @level.hint(@visit.flight)
+  @tow = none
+}
+
+pub fn ask_for_tow() {
+  @tow = @visit.tow()
+  if @tow is some(:took_back(_)) {
+    @hint = none
+    @valet = none
+  }
 }
 
 pub fn call_valet() {
@@ -124,14 +139,22 @@ fn tick() {
   @controls = if edit @valet is some(driver) { driver.steer(@visit.flight) } else { pilot.controls }
   gates_before = @visit.flight.gates_taken.size
   scrapes_before = @visit.flight.scrapes
+  docking_before = if @tow is none { none } else { some(docking()) }
   @visit.tick(@controls)
+  if docking_before is some(before) and before != docking() { @tow = none }
   if @visit.flight.gates_taken.get(gates_before) is some(gate) {
     @hint = none
+    @tow = none
     sounds.gate(gate.change)
   }
 
   if @visit.flight.scrapes > scrapes_before { sounds.scrape() }
   if @visit.is_parked() { finish() }
+}
+
+// Whether the ship is over its bay, in it, and parked. The attendant remarks on each.
+fn docking() -> (Bool, Bool, Bool) {
+  (@visit.is_over_bay(), @visit.bay.holds(@visit.flight.ship), @visit.is_parked())
 }
 
 fn finish() {

@@ -3,7 +3,7 @@
 import ./rules/level { Hint }
 import ./rules/pose { Change, Pose }
 import ./rules/ticket
-import ./rules/visit { Visit }
+import ./rules/visit { Tow, Visit }
 import ./words { capital, change_name }
 
 // It's none until something has happened.
@@ -27,6 +27,14 @@ pub fn on_hint(hint: Hint) -> Text {
     :take_gate(gate) =>
       "Try gate {capital(gate.letter)}, marked “{change_name(gate.change)}”. I've circled it."
     :go_to_bay => "No more gates. Just fly to the bay."
+  }
+}
+
+pub fn on_tow(tow: Tow) -> Text {
+  match tow {
+    :took_back(gate) => "Towed back through {capital(gate.letter)}. No charge, but it goes on your ticket."
+    :no_gate => "No tow. There's no gate on your ticket to take back."
+    :already_parked => "No tow. You're parked, and I don't tow from a proper bay."
   }
 }
 

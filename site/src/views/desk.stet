@@ -11,6 +11,7 @@ pub view Desk(children: view()) {
 }
 
 fn remark() -> Text {
+  if game.tow is some(tow) { return remarks.on_tow(tow) }
   if game.hint is some(hint) and not game.visit.bay.holds(game.visit.flight.ship) {
     return remarks.on_hint(hint)
   }

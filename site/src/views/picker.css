@@ -5,7 +5,7 @@ button {
   place-content: center;
   justify-items: center;
   gap: 3px;
-  width: 36px;
+  width: 33px;
   height: 38px;
   padding: 0;
   border: 1.5px solid transparent;
@@ -18,7 +18,7 @@ button {
 
 button:hover { background: #2b3152 }
 button[aria-current="true"] { border-color: #ffd23f; color: #fff }
-.workshop { grid-auto-flow: column; align-items: center; gap: 6px; width: auto; min-width: 36px; padding-inline: 8px; font-weight: 500 }
+.workshop { grid-auto-flow: column; align-items: center; gap: 6px; width: auto; min-width: 33px; padding-inline: 6px; font-weight: 500 }
 button.parked { color: #7dea7a }
 .pips { display: flex; gap: 3px }
 i { width: 4px; height: 4px; border-radius: 50%; background: #464d6b }
