@@ -1,4 +1,4 @@
-import test_tabs { BrowserTab, becomes_true, css, wait }
+import test_tabs { BrowserTab, becomes_true, css, role, wait }
 import ./helpers { hold, hold_until, open_draft, open_game, park_in_first_garage, position, stop }
 import ./rules/layout { Layout, at, two_rooms }
 import ./rules/pose { Pose }
@@ -228,6 +228,17 @@ test "where a wall has the spot, the ship is set down short of it, and can go on
   expect position(tab) == (34.3, 12.0) and tab.texts(css(".scrapes")) == ["0"]
   take_gates(tab, "right")
   expect shape(tab) == "medium, mirrored, up"
+}
+
+test "the regulations explain the tow, and list its key" {
+  tab = open_game()
+  tab.click("Help")
+  expect tab.has_text(
+    role(:dialog),
+    "takes back the latest gate on your ticket that isn't struck out",
+  )
+  expect tab.has_text(role(:dialog), "both lines count against par")
+  expect tab.texts(css("dialog kbd.shortcut")).has("T")
 }
 
 test "with the Tow button, the header is one line on a laptop, and no taller on a phone" {

@@ -38,6 +38,12 @@ pub view Help(children: view(), on.close) {
         <li><ChangeIcon change={change}/><b>{change_name(change)}</b>{effect(change)}</li>
       }
     </ul>
+    <h3>"Tows"</h3>
+    <p>
+      "Tow, or T, takes back the latest gate on your ticket that isn't struck out. "
+      "You get your shape back, and are set down a meter in front of the mouth that you went in by, or as near as there's room. "
+      "It's listed as a trip back through the gate, so both lines count against par. Your scrapes stay, and there's no tow once you've parked."
+    </p>
     <h3>"Stamps"</h3>
     <ul class="conditions">
       for stamp in Stamp.all { <li><b>"{stamp_name(stamp)}."</b>{condition(stamp)}</li> }
