@@ -32,7 +32,8 @@ pub fn on_hint(hint: Hint) -> Text {
 
 pub fn on_tow(tow: Tow) -> Text {
   match tow {
-    :took_back(gate) => "Towed back through {capital(gate.letter)}. No charge, but it goes on your ticket."
+    :took_back(gate) =>
+      "Towed back through {capital(gate.letter)}. No charge, but it goes on your ticket."
     :no_gate => "No tow. There's no gate on your ticket to take back."
     :already_parked => "No tow. You're parked, and I don't tow from a proper bay."
   }

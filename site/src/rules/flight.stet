@@ -4,6 +4,7 @@ import ./gate { Gate }
 import ./motion { Move, attempt, is_short }
 import ./plane { Direction, Point, meter }
 import ./pose { Pose }
+import ./room { is_at_mouth }
 import ./ship { Ship }
 import ./thrusters { Controls, Warmth, accelerate, is_flyable, ticks_per_second, warmed }
 import ./towing
@@ -17,10 +18,27 @@ pub fn pose_after(arrival: Pose, gates: [Gate]) -> Pose? {
   (try pose_after(arrival, gates[..gates.size - 1])).after(last.change)
 }
 
+// The gates that haven't been undone. Going back through the latest of them undoes it.
+pub spec fn standing(gates: [Gate]) -> [Gate] {
+  last = gates.last() else return []
+  earlier = standing(gates[..gates.size - 1])
+  if earlier.last() == some(last.reversed()) {
+    earlier[..earlier.size - 1]
+  } else {
+    earlier + [last]
+  }
+}
+
 // A gate that was taken, and the ship as it was just before.
 data Passage { gate: Gate, entered: Ship }
 
-// `passages` has one for each gate that hasn't been undone, in order.
+// Each passage began in the pose that the one before it left, and the last of them left this one.
+spec fn lead_to(passages: [Passage], arrival: Pose, pose: Pose) -> Bool {
+  last = passages.last() else return pose == arrival
+  last.entered.pose.after(last.gate.change) == some(pose)
+    and lead_to(passages[..passages.size - 1], arrival, last.entered.pose)
+}
+
 pub type Flight {
   pub readonly garage: Garage,
   pub readonly arrival: Pose,
@@ -35,6 +53,14 @@ pub type Flight {
   claim pose_after(@arrival, @gates_taken) == some(@ship.pose)
   claim every gate in @gates_taken { @garage.gates.has(gate) }
   claim is_flyable(@ship.velocity)
+  // There's a way back through each gate that hasn't been undone.
+  claim @passages.map(it => it.gate) == standing(@gates_taken)
+  claim lead_to(@passages, @arrival, @ship.pose)
+  claim every it in @passages {
+    @garage.gates.has(it.gate)
+      and @garage.has_room_for(it.entered)
+      and is_at_mouth(it.gate.entry, it.entered)
+  }
 
 pub fn Flight.new(garage: Garage, ship: Ship) -> Flight {
   claim result == Flight { garage, arrival: ship.pose, ship, gates_taken: [], scrapes: 0 }
@@ -71,6 +97,19 @@ pub fn Flight.tick(edit self, controls: Controls) {
 
 // Takes back the latest gate that hasn't been undone, and returns it. It's none if there isn't one.
 pub fn Flight.tow(edit self) -> Gate? {
+  spec before = standing(old @gates_taken)
+  claim result == before.last()
+  claim if result is none { identical(self, old self) }
+  claim if result is some(gate) {
+    @gates_taken == old @gates_taken + [gate.reversed()]
+      and standing(@gates_taken) == before[..before.size - 1]
+      and @ship.pose.after(gate.change) == some(old @ship.pose)
+      and @ship.velocity == Point {}
+      and is_at_mouth(gate.entry, @ship)
+  }
+
+  claim identical(@garage, old @garage) and @arrival == old @arrival and @scrapes == old @scrapes
+
   Passage { gate, entered } = try @passages.pop()
   @ship = towing.set_down(@garage, gate.entry, entered)
   @gates_taken.push(gate.reversed())

@@ -79,6 +79,13 @@ pub spec fn is_between_posts(mouth: Mouth, ship: Ship) -> Bool {
   2 * farthest <= mouth.width * meter
 }
 
+// The ship is between the mouth's posts, with its center in front, and its bumpers a meter out at
+// most.
+pub spec fn is_at_mouth(mouth: Mouth, ship: Ship) -> Bool {
+  nose = if mouth.facing is :left | :right { half_size(ship).0 } else { half_size(ship).1 }
+  is_between_posts(mouth, ship) and 0 <= distance_to_go(mouth, ship) <= nose + meter
+}
+
 // The ship is between the mouth's posts, with some of it in front and some behind.
 pub spec fn is_astride(mouth: Mouth, ship: Ship) -> Bool {
   nose = if mouth.facing is :left | :right { half_size(ship).0 } else { half_size(ship).1 }

@@ -1,6 +1,7 @@
 // What the parking ticket records about a visit.
 import json { Json }
 import ./bay { margin }
+import ./flight
 import ./gate { Gate }
 import ./ship { Ship }
 import ./visit { Visit, is_nearly_still }
@@ -12,8 +13,32 @@ pub fn lines(gates: [Gate]) -> List<Line> {
   claim result.size == gates.size
   claim every i in 0..gates.size { result[i].gate == gates[i] }
 
+  // The latest line that isn't struck out is the gate that a tow takes back.
+  claim if flight.standing(gates).last() is some(latest) {
+    any i in 0..gates.size {
+      gates[i] == latest
+        and not result[i].is_undone
+        and every j in i + 1..gates.size { result[j].is_undone }
+    }
+  } else {
+    every line in result { line.is_undone }
+  }
+
   var listed = List<Line>(), standing = List<Int>()
   for index, gate in gates {
+    invariant listed.size == index and every i in 0..index { listed[i].gate == gates[i] }
+    invariant every k in 0..standing.size {
+      0 <= standing[k] < index
+        and not listed[standing[k]].is_undone
+        and every m in 0..k { standing[m] < standing[k] }
+    }
+
+    invariant every i in 0..index { listed[i].is_undone or standing.has(i) }
+    invariant standing.size == flight.standing(gates[..index]).size
+    invariant every k in 0..standing.size {
+      gates[standing[k]] == flight.standing(gates[..index])[k]
+    }
+
     listed.push(Line { gate, is_undone: false })
     if standing.last() is some(latest) and gates[latest] == gate.reversed() {
       listed[latest].is_undone = true

@@ -4,12 +4,17 @@ import ./garage { Garage }
 import ./gate { Mouth }
 import ./plane { Point }
 import ./pose { Pose }
+import ./room { is_at_mouth }
 import ./ship { Ship, bumpers }
 
 // `entered` is the ship as it was going into the mouth. In a home-made garage, the spot that a tow
 // aims for may be taken, or cut off by a wall. So this picks the nearest place that the ship could
 // have flown to, and one that's wholly in the open if it can. At worst, that's where it was.
 pub fn set_down(garage: Garage, mouth: Mouth, entered: Ship) -> Ship {
+  claim result.pose == entered.pose and result.velocity == Point {}
+  claim if garage.has_room_for(entered) { garage.has_room_for(result) }
+  claim if is_at_mouth(mouth, entered) { is_at_mouth(mouth, result) }
+
   pose = entered.pose
   aim = in_front(mouth, pose, reach(mouth, pose), 0)
   floor = Floor(garage, pose)
@@ -44,6 +49,10 @@ fn in_front(mouth: Mouth, pose: Pose, out: Int, aside: Int) -> Ship {
 
 // Every quarter of a meter from the spot that's aimed for, out to each post and in to the mouth.
 fn places_before(mouth: Mouth, pose: Pose) -> List<Ship> {
+  claim every ship in result {
+    ship.pose == pose and ship.velocity == Point {} and is_at_mouth(mouth, ship)
+  }
+
   quarter = pose.bulk.steps_per_meter / 4
   slack = 2 * mouth.width * quarter - nose_and_side(mouth, pose).1
   var places = List<Ship>()

@@ -1,9 +1,10 @@
 // One attempt at parking: a flight, the bay that it's aiming for, and whether it has counted.
 import ./bay { Bay, has_whole_ship }
-import ./flight { Flight }
+import ./flight { Flight, standing }
 import ./gate { Gate }
-import ./plane { meter }
-import ./room { has_speck, shows_at }
+import ./plane { Point, meter }
+import ./pose { inverse }
+import ./room { has_speck, is_at_mouth, shows_at }
 import ./ship { Ship }
 import ./thrusters { Controls, ticks_per_second }
 
@@ -91,6 +92,24 @@ pub fn Visit.tick(edit self, controls: Controls) {
 pub type Tow = took_back(Gate) | no_gate | already_parked
 
 pub fn Visit.tow(edit self) -> Tow {
+  spec latest = standing(old @flight.gates_taken).last()
+  claim match result {
+    :already_parked => old @is_parked() and identical(self, old self)
+    :no_gate => not old @is_parked() and latest is none and identical(self, old self)
+    :took_back(gate) => not old @is_parked()
+      and latest == some(gate)
+      and @flight.gates_taken == old @flight.gates_taken + [gate.reversed()]
+      and (old @flight.ship.pose).after(inverse(gate.change)) == some(@flight.ship.pose)
+      and @flight.ship.velocity == Point {}
+      and is_at_mouth(gate.entry, @flight.ship)
+      and @settled_ticks == 0
+  }
+
+  // It never takes a gate or a scrape off the ticket, and it adds no scrape.
+  claim @flight.gates_taken[..(old @flight.gates_taken).size] == old @flight.gates_taken
+  claim @flight.scrapes == old @flight.scrapes
+  claim identical(@bay, old @bay) and identical(@flight.garage, old @flight.garage)
+
   if @is_parked() { return :already_parked }
   gate = @flight.tow() else return :no_gate
   @settled_ticks = 0
