@@ -1,9 +1,15 @@
+import random
+import ./rules/atlas { Atlas }
 import ./rules/flight { Flight }
-import ./rules/levels { day_shift }
+import ./rules/inspection { level_of }
+import ./rules/level { Level }
+import ./rules/levels { day_shift, numbered }
 import ./rules/night_shift
 import ./rules/plane { Direction, Point }
 import ./rules/pose { Bulk }
 import ./rules/ship { Ship }
+import ./rules/survey { bays_of, random_layout }
+import ./rules/thrusters { Controls }
 import ./rules/valet { Valet }
 
 // The second garage's bay is small, mirrored and upright.
@@ -47,4 +53,55 @@ test "whenever the attendant says that two keys have swapped, they have" {
   }
 
   if said.contains("↑ and ↓") { expect after.redirect(:up) == before.redirect(:down) }
+}
+
+// Goes the valet's way. Wherever a gate leaves the ship in the bay's shape, a copy of the visit
+// wanders off, by the thrusters and by tows.
+fn expect_true_directions(level: Level, seed: Int) {
+  map = Atlas(level.garage, [level.entrance, level.bay.center])
+  var driver = level.valet() else panic("there's no way to the bay")
+  var visit = level.begin(), rng = random.new(seed)
+  for index in 0..level.bay.route.size {
+    while visit.flight.gates_taken.size == index { visit.tick(driver.steer(visit.flight)) }
+    if visit.flight.ship.pose != level.bay.pose { continue }
+    var stray = copy visit
+    for _ in 0..6 {
+      expect_true_remark(level, map, stray)
+      controls = Controls { x: rng.below(3) - 1, y: rng.below(3) - 1 }
+      for _ in 0..rng.below(200) { stray.tick(controls) }
+      if stray.flight.ship.pose != level.bay.pose { _ = stray.tow() }
+    }
+  }
+}
+
+fn expect_true_remark(level: Level, map: Atlas, visit: Visit) {
+  ship = visit.flight.ship
+  said = on(visit) else ""
+  if ship.pose != level.bay.pose or visit.is_over_bay() {
+    expect not said.contains("very shape")
+    return
+  }
+
+  expect said == match level.hint(visit.flight) {
+    :go_to_bay => "That's the very shape on my form. Now find the bay."
+    :take_gate(_) =>
+      "That's the very shape on my form, but you'll need more gates to get to the bay."
+  }
+
+  // Whatever the hint is, nobody is sent to a bay that the model can't fly to.
+  if said.contains("find the bay") {
+    expect map.regions_round(level.bay.center, ship.pose).has(map.region_of(ship))
+  }
+}
+
+test "by day and on the first two hundred nights, a ship of the right shape is told the truth" {
+  set_time_limit(120s)
+  number = each(0..208)
+  expect_true_directions(numbered(number), number)
+}
+
+test "in crowded layouts, a ship of the right shape is told the truth" (seed: u32) {
+  set_time_limit(120s)
+  layout = random_layout(seed)
+  expect_true_directions(level_of(layout, (bays_of(layout).last() else return).pose), seed)
 }
