@@ -10,6 +10,7 @@ import ./rules/levels
 import ./rules/link
 import ./rules/logbook { Logbook }
 import ./rules/progress { Progress }
+import ./rules/survey { HomeStretch }
 import ./rules/thrusters { Controls, ticks_per_second }
 import ./rules/ticket { Stamp, has_earned }
 import ./rules/valet { Valet }
@@ -46,6 +47,8 @@ pub live level = match @choice {
   :numbered(it) => levels.numbered(it)
   :home_made(approved) => approved.level
 }
+
+pub live home_stretch = HomeStretch(@level.garage, @level.bay)
 
 pub var visit = @level.begin()
 

@@ -2,19 +2,24 @@
 
 import ./rules/level { Hint }
 import ./rules/pose { Change, Pose }
+import ./rules/survey { HomeStretch }
 import ./rules/ticket
 import ./rules/visit { Tow, Visit }
 import ./words { capital, change_name }
 
 // It's none until something has happened.
-pub fn on(visit: Visit) -> Text? {
+pub fn on(visit: Visit, home_stretch: HomeStretch) -> Text? {
   ship = visit.flight.ship
   if visit.is_parked() { return "That's parked. Welcome to Earth. Two hours maximum." }
   if visit.settled_ticks > 0 { return "Hold it there…" }
   if visit.bay.holds(ship) { return "You're in. Now thrusters off, and come to a stop." }
   if visit.is_over_bay() { return objection(ship.pose, visit.bay.pose) }
   latest = try visit.flight.gates_taken.last()
-  if ship.pose == visit.bay.pose { return "That's the very shape on my form. Now find the bay." }
+  if ship.pose == visit.bay.pose {
+    if home_stretch.has(ship) { return "That's the very shape on my form. Now find the bay." }
+    return "That's the very shape on my form, but you'll need more gates to get to the bay."
+  }
+
   if ticket.lines(visit.flight.gates_taken).last() is some(line) and line.is_undone {
     return "Back through {capital(latest.letter)}, and it's as if it never happened."
   }

@@ -12,11 +12,13 @@ import ./rules/survey { bays_of, random_layout }
 import ./rules/thrusters { Controls }
 import ./rules/valet { Valet }
 
+fn said_of(visit: Visit) -> Text? { on(visit, HomeStretch(visit.flight.garage, visit.bay)) }
+
 // The second garage's bay is small, mirrored and upright.
 fn over_the_bay(pose: Pose) -> Text {
   level = day_shift[1]
   flight = Flight(level.garage, Ship.resting(pose, level.bay.center))
-  on(Visit(flight, level.bay)) else ""
+  said_of(Visit(flight, level.bay)) else ""
 }
 
 test "the attendant names what's wrong with a ship that's over the bay" {
@@ -32,7 +34,7 @@ test "a ship that's sinking into a gate in the floor isn't over the bay in the r
   level = night_shift.level(143)
   ship = Ship.resting(Pose { bulk: :large, roof: :right }, Point { x: 20, y: 23 })
   expect level.garage.doorway(ship) is not none and level.bay.center == Point { x: 20, y: 36 }
-  expect on(Visit(Flight(level.garage, ship), level.bay)) == none
+  expect said_of(Visit(Flight(level.garage, ship), level.bay)) == none
 }
 
 test "the third garage's mirror comes after a turn, so it's up and down that are swapped" {
@@ -40,7 +42,7 @@ test "the third garage's mirror comes after a turn, so it's up and down that are
   plan = level.plan_from(level.start()) else panic("there's no way to the bay")
   var driver = Valet(level.garage, plan), visit = level.begin()
   while visit.flight.gates_taken.size < 2 { visit.tick(driver.steer(visit.flight)) }
-  expect on(visit) == "Mirrored, controls and all. Your ↑ and ↓ have swapped."
+  expect said_of(visit) == "Mirrored, controls and all. Your ↑ and ↓ have swapped."
 }
 
 test "whenever the attendant says that two keys have swapped, they have" {
@@ -76,7 +78,7 @@ fn expect_true_directions(level: Level, seed: Int) {
 
 fn expect_true_remark(level: Level, map: Atlas, visit: Visit) {
   ship = visit.flight.ship
-  said = on(visit) else ""
+  said = said_of(visit) else ""
   if ship.pose != level.bay.pose or visit.is_over_bay() {
     expect not said.contains("very shape")
     return

@@ -1,6 +1,7 @@
 import ./atlas { Atlas }
 import ./chart { Stop }
 import ./levels { numbered }
+import ./survey { HomeStretch }
 import ./thrusters { ticks_per_second }
 import ./valet { Valet }
 
@@ -28,8 +29,15 @@ fn expect_shortest_hints(level: Level) {
   expect reached.all((region, _) => to_go.has(region))
 
   var hints = [(start, level.hint(level.begin().flight))].list()
+  home_stretch = HomeStretch(level.garage, level.bay)
   for link in map.links.filter(it => reached.has(it.from)) {
     hints.push((link.to, level.hint_after(link.gate, link.to.pose)))
+
+    // The attendant's remark doesn't come from the chart, and has to agree with it.
+    if link.to.pose == level.bay.pose {
+      out = Spot.in_front_of(link.gate.exit, link.to.pose)
+      expect home_stretch.has(Ship.resting(out.pose, out.at)) == (to_go[link.to] == 0)
+    }
   }
 
   for (here, hint) in hints {

@@ -24,7 +24,7 @@ fn remark() -> Text {
     return "That's how it's done. No stamps with the valet, though. Restart, and try it yourself."
   }
 
-  remarks.on(game.visit) else game.link_trouble else game.level.memo
+  remarks.on(game.visit, game.home_stretch) else game.link_trouble else game.level.memo
 }
 
 view Attendant() {
