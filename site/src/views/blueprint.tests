@@ -118,6 +118,44 @@ test "a piece that's removed while it's being dragged stays removed" {
   expect saved_draft(tab).layout.obstacles.is_empty() and not tab.is_visible(role(:alert))
 }
 
+const long_wall = wall_at(2, 24, 78, 26)
+const other_wall = wall_at(38, 26, 42, 48)
+
+fn copy_first_garage() -> BrowserTab {
+  tab = open_workshop()
+  tab.click("Copy the open garage")
+  expect saved_draft(tab).layout.obstacles[..2] == [long_wall, other_wall]
+  tab
+}
+
+test "removing a wall while it's being dragged moves no other" {
+  set_time_limit(120s)
+  tab = copy_first_garage()
+  untouched = saved_draft(tab)
+  put_down(tab, :mouse, at(10, 25), at(10, 15))
+  tab.press("delete")
+  tab.pointer_up()
+  expect saved_draft(tab).layout.obstacles == untouched.layout.obstacles[1..]
+  tab.click("Undo")
+  expect saved_draft(tab) == untouched
+}
+
+test "a wall that Undo brings back isn't dragged or removed in place of another" {
+  set_time_limit(120s)
+  is_dragging = each(true, false)
+  tab = copy_first_garage()
+  untouched = saved_draft(tab)
+  drag(tab, :mouse, at(10, 25), at(10, 25))
+  tab.press("delete")
+  put_down(tab, :mouse, at(40, 30), if is_dragging { at(40, 20) } else { at(40, 30) })
+  if not is_dragging { tab.pointer_up() }
+  tab.press("ctrl+z")
+  if is_dragging { tab.pointer_up() }
+  expect saved_draft(tab) == untouched
+  tab.press("delete")
+  expect saved_draft(tab).layout.obstacles.has(long_wall)
+}
+
 test "a drag that ends outside the workshop doesn't close it" {
   set_time_limit(120s)
   tab = open_workshop()
