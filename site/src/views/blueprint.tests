@@ -1,6 +1,7 @@
+import json
 import test_tabs { BrowserTab, css, open_blank_tab, role }
-import ../helpers { open_draft, open_workshop, saved_draft }
-import ../rules/layout { Layout, at, two_rooms, wall_at }
+import ../helpers { enter, open_draft, open_workshop, saved_draft }
+import ../rules/layout { Design, Layout, at, two_rooms, wall_at }
 import ../rules/plane { Point }
 
 with test_tabs
@@ -154,6 +155,56 @@ test "a wall that Undo brings back isn't dragged or removed in place of another"
   expect saved_draft(tab) == untouched
   tab.press("delete")
   expect saved_draft(tab).layout.obstacles.has(long_wall)
+}
+
+type Upset = delete | arrow | undo | redo | undo_and_redo | typed_number | other_tab | other_title
+
+// The drags are of a wall, its corner, a gate, the entrance and the bare floor.
+test "whatever changes the draft ends a drag of any kind, and the next drag works" {
+  set_time_limit(120s)
+  from = each(at(40, 25), at(42, 48), at(75, 12), at(20, 12), at(10, 40))
+  plan = Layout { ..two_rooms(), obstacles: two_rooms().obstacles + [wall_at(50, 40, 60, 42)] }
+  tab = open_draft(plan)
+  for upset in Upset.all {
+    // This leaves a step to undo and one to redo, with the first wall selected.
+    tab.store(:local, "draft", json.encode(Design { title: upset.name, layout: plan }))
+    tab.type("Selected piece", "Bay")
+    for key in ["up", "up", "ctrl+z"] { tab.press_in(picture, key) }
+    tab.type("Selected piece", "Wall 1")
+
+    before = saved_draft(tab)
+    put_down(tab, :mouse, from, at(from.x - 3, from.y - 3))
+    if tab.value("Selected piece") is "-1" | "0" { tab.type("Selected piece", "Wall 1") }
+    match upset {
+      :delete => tab.press_in(picture, "delete")
+      :arrow => tab.press_in(picture, "left")
+      :undo => tab.press("ctrl+z")
+      :redo => tab.press("ctrl+y")
+      :undo_and_redo => for key in ["ctrl+z", "ctrl+y"] { tab.press(key) }
+      :typed_number => enter(tab, if tab.is_visible("Top") { "Top" } else { "Down" }, 11)
+      :other_tab => tab.store(:local, "draft", json.encode(Design { title: "", layout: plan }))
+      :other_title => tab.store(:local, "draft", json.encode(Design { ..before, title: "New" }))
+    }
+
+    (changed, drawn) = (saved_draft(tab), tab.texts(css(".readout .selected")))
+    expect (changed == before) == (upset == :undo_and_redo)
+    tab.point_at(picture, F64(from.x * 10 - 50), F64(from.y * 10 - 50))
+    expect tab.texts(css(".readout .selected")) == drawn
+    tab.pointer_up()
+    expect saved_draft(tab) == changed
+  }
+
+  drag(tab, :mouse, at(55, 41), at(55, 44))
+  expect saved_draft(tab).layout.obstacles[1] == wall_at(50, 43, 60, 45)
+}
+
+test "a key that changes nothing leaves a drag alone" {
+  set_time_limit(120s)
+  tab = open_draft(two_rooms())
+  put_down(tab, :mouse, at(40, 25), at(45, 25))
+  for key in ["ctrl+z", "ctrl+y", "up", "space"] { tab.press(key) }
+  tab.pointer_up()
+  expect saved_draft(tab).layout == Layout { ..two_rooms(), obstacles: [wall_at(43, 2, 47, 48)] }
 }
 
 test "a drag that ends outside the workshop doesn't close it" {
