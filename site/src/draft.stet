@@ -7,16 +7,24 @@ import ./rules/inspection
 import ./rules/layout { Design }
 import ./rules/title
 
-// If another tab has changed the draft, Undo here would erase its work.
-live saved = storage.slot("draft", layout.empty, on.outside_change: forget_history())
+live saved = storage.slot("draft", layout.empty, on.outside_change: follow_other_tab())
 pub live design = @saved.value
+
+// This goes up whenever the draft changes, even back to what it was.
+pub var edition = 0
+
+// A piece goes by its position or its letter, which can pass to another. This goes up when pieces
+// come or go, and goes back with Undo. While it's the same, so is each piece.
+var roster = 0
+
+data Version { design: Design, roster: Int }
 
 // The layout is by itself, so that typing a title doesn't inspect it again.
 pub live plan = @design.layout
 pub live report = inspection.report_on(@plan)
 
 // Undo goes all the way back.
-var history = undo.History<Design>.new(max_steps: 1 << 53)
+var history = undo.History<Version>.new(max_steps: 1 << 53)
 
 // A run of typing in the title is one step.
 var is_retitling = false
@@ -24,38 +32,49 @@ var is_retitling = false
 // Why the latest edit wasn't made.
 pub var refusal: Text? = none
 
-// Undo, or another tab, can take away the piece that was picked.
-var picked: Piece? = none
-pub live selected = pieces_of(@plan).first_where(piece => @picked == some(piece))
+pub var selected: Piece? = none
 
 pub live can_undo = @history.can_undo()
 pub live can_redo = @history.can_redo()
 
-fn forget_history() {
+// Undo here would erase the other tab's work, and there's no telling which piece is now which.
+fn follow_other_tab() {
   @history.clear()
   @is_retitling = false
+  @selected = none
+  @edition += 1
 }
 
 fn save(next: Design) {
+  if next != @design { @edition += 1 }
   @refusal = none
   @is_retitling = false
   @saved.set(next)
 }
 
-fn replace_with(next: Design) {
-  if next != @design { @history.record(@design) }
-  save(next)
+fn current() -> Version { Version { design: @design, roster: @roster } }
+
+fn go_to(version: Version) {
+  if version.roster != @roster { @selected = none }
+  @roster = version.roster
+  save(version.design)
+}
+
+fn replace_with(next: Design, has_same_pieces: Bool = true) {
+  if next == @design { return save(next) }
+  @history.record(current())
+  go_to(Version { design: next, roster: if has_same_pieces { @roster } else { @roster + 1 } })
 }
 
 pub fn start_from(start: Design) {
-  @picked = none
-  replace_with(start)
+  @selected = none
+  replace_with(start, has_same_pieces: false)
 }
 
 pub fn refuse(sentence: Str) { @refusal = sentence }
 
 pub fn select(piece: Piece?) {
-  @picked = piece
+  @selected = piece
   @refusal = none
 }
 
@@ -67,12 +86,9 @@ pub fn make(change: Edit) {
     return
   }
 
-  replace_with(Design { ..@design, layout: edited })
-  if pieces_of(edited).first_where(piece => not before.has(piece)) is some(added) {
-    @picked = added
-  }
-
-  if change is :remove(_) { @picked = none }
+  after = pieces_of(edited)
+  replace_with(Design { ..@design, layout: edited }, has_same_pieces: after == before)
+  if after.first_where(piece => not before.has(piece)) is some(added) { @selected = added }
 }
 
 pub fn retitle(text: Str) {
@@ -89,11 +105,11 @@ pub fn retitle(text: Str) {
 pub fn finish_title() { @is_retitling = false }
 
 pub fn step_back() {
-  var earlier = copy @design
-  if @history.undo(edit earlier) { save(earlier) }
+  var earlier = current()
+  if @history.undo(edit earlier) { go_to(earlier) }
 }
 
 pub fn step_forward() {
-  var later = copy @design
-  if @history.redo(edit later) { save(later) }
+  var later = current()
+  if @history.redo(edit later) { go_to(later) }
 }

@@ -57,8 +57,9 @@ fn edit_for_arrow(piece: Piece, direction: Direction, is_resizing: Bool) -> Edit
 // What a pointer can take hold of. Dragging over the bare floor draws a wall.
 type Grip = body(Piece) | corner(Int, Corner) | floor
 
-// `from` is in meters. `change` is the edit that letting go would make.
-data Drag { pointer: Int, grip: Grip, from: (F64, F64), change: Edit? = none }
+// `from` is in meters. `change` is the edit that letting go would make to that `edition` of the
+// draft.
+data Drag { pointer: Int, edition: Int, grip: Grip, from: (F64, F64), change: Edit? = none }
 
 // A press that strays by no more pixels than this hasn't begun to drag.
 const slop = 3.0
@@ -86,31 +87,17 @@ table piece_in(grip: Grip) -> Piece? {
   :floor            => none
 }
 
-// A number that's still being typed goes to its own piece first, as its field loses the focus.
-action select_by_pointer(piece: Piece?) {
-  restart if running
-
-  Window.focus("blueprint")
-  await next_draw()
-  draft.select(piece)
-}
-
 pub view Blueprint() {
   // A piece hears a press just before the picture does.
   var touched = Grip.floor
   var drag: Drag? = none
   var pointer_at: Point? = none
 
-  // A key, or another tab, can take away the piece that's being dragged.
-  live pending = @drag?.change
-  live is_held = if @drag is some(it) and piece_in(it.grip) is some(piece) {
-    pieces_of(draft.plan).has(piece)
-  } else {
-    true
-  }
+  // Any other change to the draft ends a drag, since its grip may now mean another piece.
+  live pending = if @drag?.edition == some(draft.edition) { @drag?.change } else { none }
 
   // The draft changes, and is inspected, only when the drag ends.
-  live shown = if @is_held and @pending is some(change) {
+  live shown = if @pending is some(change) {
     change.applied_to(draft.plan) catch _ { draft.plan }
   } else {
     draft.plan
@@ -126,8 +113,19 @@ pub view Blueprint() {
   fn begin(event: PointerEvent) {
     grip = replace(edit @touched, :floor)
     if event.button != 0 or @drag is not none { return }
-    @drag = Drag { pointer: event.id, grip, from: meters_at(event) }
-    select_by_pointer(piece_in(grip))
+    take_hold(event.id, grip, meters_at(event))
+  }
+
+  action take_hold(pointer: Int, grip: Grip, from: (F64, F64)) {
+    skip if running
+
+    // A number that's still being typed has to go to its own piece before the drag begins. The
+    // focus leaves its field in one draw, and the field has reported it by the next.
+    Window.focus("blueprint")
+    await next_draw()
+    await next_draw()
+    draft.select(piece_in(grip))
+    @drag = Drag { pointer, edition: draft.edition, grip, from }
   }
 
   fn follow(event: PointerEvent) {
@@ -141,7 +139,7 @@ pub view Blueprint() {
 
   fn finish(event: PointerEvent, is_kept: Bool) {
     if @drag?.pointer != some(event.id) { return }
-    if is_kept and @is_held and @pending is some(change) { draft.make(change) }
+    if is_kept and @pending is some(change) { draft.make(change) }
     @drag = none
   }
 

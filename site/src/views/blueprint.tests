@@ -198,6 +198,16 @@ test "whatever changes the draft ends a drag of any kind, and the next drag work
   expect saved_draft(tab).layout.obstacles[1] == wall_at(50, 43, 60, 45)
 }
 
+test "another tab can take away the wall that's being dragged" {
+  set_time_limit(120s)
+  tab = open_draft(two_rooms())
+  put_down(tab, :mouse, at(40, 25), at(45, 25))
+  tab.store(:local, "draft", json.encode(layout.empty))
+  tab.pointer_up()
+  expect saved_draft(tab) == layout.empty and not tab.is_visible(role(:alert))
+  expect tab.is_visible("Drag a piece, or draw a wall on the floor.")
+}
+
 test "a key that changes nothing leaves a drag alone" {
   set_time_limit(120s)
   tab = open_draft(two_rooms())
