@@ -1,6 +1,6 @@
 // Helpers for the page tests, which fly the ship by its keys and watch where it's drawn.
 import json
-import test_tabs { BrowserTab, css, open_tab, wait }
+import test_tabs { BrowserTab, css, open_blank_tab, open_tab, wait }
 import ./rules/layout { Design, Layout }
 import ./speaker { Speaker }
 
@@ -16,6 +16,16 @@ pub fn open_game() -> BrowserTab {
   tab = open_tab("/")
   tab.set_frame_rate(20)
   if tab.is_visible("Mute") { tab.click("Mute") }
+  tab
+}
+
+pub fn open_on_phone(width: Int, height: Int) -> BrowserTab {
+  tab = open_blank_tab()
+  tab.add_touch_screen()
+  tab.resize(width, height)
+  tab.store(:local, "muted", "true")
+  tab.visit("/")
+  tab.set_frame_rate(10)
   tab
 }
 
