@@ -1,5 +1,5 @@
 // The header's buttons on a touch screen, where a finger is often on the pad.
-import test_tabs { BrowserTab, css, wait }
+import test_tabs { BrowserTab, css, role, wait }
 import ./helpers { hold, hold_until, open_on_phone, position }
 
 with test_tabs
@@ -59,4 +59,102 @@ test "a finger that slides from Tow onto the garage tows nothing" {
   tab.finger_up()
   wait(1s)
   expect tally(tab) == "2, par 2" and is_braking(tab)
+}
+
+// This finds them on the page, so that one that's added later is tried too.
+fn header_buttons(tab: BrowserTab) -> List<Text> {
+  var found = List<Text>()
+  for group in [".picker", ".tools"] {
+    for place in 1..=tab.count(css("{group} > button")) {
+      found.push(css("{group} > button:nth-child({place})"))
+    }
+  }
+
+  expect found.size == tab.count(css("main > header button")) and found.size >= 16
+  found
+}
+
+// All that a button in the header can change.
+fn state(tab: BrowserTab) -> List<Text> {
+  tab.texts(css(".remark, dialog h2, .picker [aria-current=true], .held"))
+    + ["{tab.stored(:local, "muted") else ""}", "{tab.count(role(:dialog))}"]
+}
+
+// Has the attendant say something that this button wouldn't.
+fn set_remark(tab: BrowserTab, button: Str) {
+  tab.press(if tab.name_of(button) == "Tow" { "h" } else { "t" })
+}
+
+fn prepare(tab: BrowserTab, button: Str) {
+  if tab.is_visible(role(:dialog)) { tab.press("escape") }
+  if tab.stored(:local, "muted") != some("true") { tab.press("m") }
+  tab.click("1. Visitor Parking")
+  set_remark(tab, button)
+}
+
+test "a tap on any button in the header does what one click does, and the pad is as a key would be" {
+  set_time_limit(240s)
+  is_holding = each(false, true)
+  tab = open_on_phone(390, 800)
+  for button in header_buttons(tab) {
+    prepare(tab, button)
+    if is_holding { tab.key_down("space") }
+    before = state(tab)
+    tab.click(button)
+    clicked = state(tab)
+    if is_holding { tab.key_up("space") }
+    let_go = state(tab)
+    expect clicked != before
+
+    prepare(tab, button)
+    if is_holding { hold_brake(tab) }
+    tap(tab, button)
+    expect state(tab) == clicked
+    if is_holding { tab.finger_up(finger: thumb) }
+    wait(400ms)
+    expect state(tab) == let_go
+  }
+}
+
+type Slip = just_off | off_and_back | interrupted
+
+test "a touch that slides off any button in the header, or is interrupted, presses nothing" {
+  set_time_limit(240s)
+  (slip, is_holding) = (each(Slip.all), each(false, true))
+  tab = open_on_phone(390, 800)
+
+  for button in header_buttons(tab) {
+    set_remark(tab, button)
+    before = state(tab)
+    if is_holding { hold_brake(tab) }
+    put_finger_on(tab, button)
+    if slip != :interrupted { tab.finger_move(button, 16.0, 42.0) }
+    if slip == :off_and_back { tab.finger_move(button, 16.0, 16.0) }
+    if slip == :interrupted { tab.cancel_touch() } else { tab.finger_up() }
+    if is_holding and slip != :interrupted { tab.finger_up(finger: thumb) }
+    expect state(tab) == before
+  }
+}
+
+test "a touch that scrolls the page from a button presses nothing" {
+  set_time_limit(120s)
+  tab = open_on_phone(390, 640)
+  before = state(tab)
+  top = tab.bounding_box("Night shift").y
+  tab.finger_down("Night shift", 16.0, 34.0)
+  tab.finger_move("Night shift", 16.0, 2.0)
+  tab.finger_up()
+  expect tab.bounding_box("Night shift").y < top and state(tab) == before
+}
+
+test "a mouse that's let go off a button presses nothing, and the keyboard presses it once" {
+  set_time_limit(120s)
+  tab = open_on_phone(390, 800)
+  tab.point_at("Unmute", 16.0, 16.0)
+  tab.pointer_down()
+  tab.point_at(css(".stage"), 400.0, 250.0)
+  tab.pointer_up()
+  expect tab.is_visible("Unmute")
+  tab.press_in("Unmute", "enter")
+  expect tab.is_visible("Mute")
 }

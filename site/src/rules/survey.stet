@@ -137,8 +137,8 @@ fn Survey.leg(self, pose: Pose, from: Point, to: Point) -> List<Point> {
   @floor_for(pose).corners(from, to).map(mark => ship_at(mark, pose).at)
 }
 
-// Everywhere that a ship of the bay's shape can fly to it from, without a gate. Once it's made, it's
-// quick enough to ask on every frame, which a search for a route isn't.
+// Everywhere that a ship of the bay's shape can fly to it from, without a gate. Once it's made,
+// it's quick enough to ask on every frame, which a search for a route isn't.
 pub type HomeStretch { floor: Floor, zone: Int }
 
 pub fn HomeStretch.new(garage: Garage, bay: Bay) -> HomeStretch {
