@@ -11,6 +11,7 @@ import ./sounds
 import ./speaker { BrowserSpeaker, Speaker }
 import ./views/banner { Banner }
 import ./views/desk { Desk }
+import ./views/header_button { HeaderButton }
 import ./views/help { Help }
 import ./views/nights { Nights }
 import ./views/pad { Pad }
@@ -163,14 +164,14 @@ view Page() {
 view Tool(does: Action, name: Str, children: view()) {
   command = commands.first_where(it => it.id == does) else return
 
-  <button
+  <HeaderButton
     class="ghost"
     aria-label={name}
     data-tip={command.label}
     data-tip-keys={command.keys.upper_ascii()}
-    on.click={run(does)}
+    on.press={run(does)}
   >
     children()
     if does != :sound { <span class="tool-name">{name}</span> }
-  </button>
+  </HeaderButton>
 }

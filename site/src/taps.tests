@@ -128,7 +128,10 @@ test "a touch that slides off any button in the header, or is interrupted, press
     before = state(tab)
     if is_holding { hold_brake(tab) }
     put_finger_on(tab, button)
-    if slip != :interrupted { tab.finger_move(button, 16.0, 42.0) }
+    if slip != :interrupted {
+      tab.finger_move(button, 16.0, tab.bounding_box(button).height + 4.0)
+    }
+
     if slip == :off_and_back { tab.finger_move(button, 16.0, 16.0) }
     if slip == :interrupted { tab.cancel_touch() } else { tab.finger_up() }
     if is_holding and slip != :interrupted { tab.finger_up(finger: thumb) }
