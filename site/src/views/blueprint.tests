@@ -1,7 +1,7 @@
 import json
 import test_tabs { BrowserTab, css, open_blank_tab, role }
-import ../helpers { enter, open_draft, open_workshop, saved_draft }
-import ../rules/layout { Design, Layout, at, two_rooms, wall_at }
+import ../helpers { enter, open_draft, open_on_phone, open_workshop, saved_draft }
+import ../rules/layout { Design, Layout, Obstacle, at, two_rooms, wall_at }
 import ../rules/plane { Point }
 
 with test_tabs
@@ -230,4 +230,60 @@ test "a 41st wall can't be drawn" {
   tab = open_draft(Layout { ..two_rooms(), obstacles: List.filled(40, wall_at(38, 2, 42, 48)) })
   drag(tab, :mouse, at(5, 30), at(10, 40))
   expect tab.texts(role(:alert)) == ["A garage can have up to 40 walls and rows of cars."]
+}
+
+fn car_at(left: Int, top: Int) -> Obstacle {
+  Obstacle { material: :parked_cars, left, top, right: left + 5, bottom: top + 2 }
+}
+
+fn open_phone_workshop() -> BrowserTab {
+  tab = open_on_phone(390, 800)
+  tab.tap("Workshop")
+  tab
+}
+
+// Nothing is then selected.
+fn lay_out(tab: BrowserTab, obstacles: [Obstacle]) {
+  plan = Layout { ..layout.empty.layout, obstacles }
+  tab.store(:local, "draft", json.encode(Design { title: "", layout: plan }))
+}
+
+// Drags by a finger from a place in the picture's own units, which are tenths of a meter.
+fn slide(tab: BrowserTab, from: Point, meters: Point) {
+  to = from.plus(meters.times(10))
+  tab.finger_down(picture, F64(from.x), F64(from.y))
+  tab.finger_move(picture, F64(to.x), F64(to.y))
+  tab.finger_up()
+}
+
+fn middle_of(it: Obstacle) -> Point {
+  Point { x: 5 * (it.left + it.right), y: 5 * (it.top + it.bottom) }
+}
+
+test "on a phone, a small piece that's selected moves when it's dragged by its middle" {
+  set_time_limit(120s)
+  tab = open_phone_workshop()
+  lay_out(tab, [car_at(30, 20)])
+  tab.type("Selected piece", "Cars 1")
+  slide(tab, middle_of(car_at(30, 20)), at(10, 10))
+  expect saved_draft(tab).layout.obstacles == [car_at(40, 30)]
+  slide(tab, middle_of(car_at(40, 30)), Point { x: -10 })
+  expect saved_draft(tab).layout.obstacles == [car_at(30, 30)]
+
+  for side in [4, 1] {
+    wall = wall_at(30, 20, 30 + side, 20 + side)
+    lay_out(tab, [wall])
+    tab.type("Selected piece", "Wall 1")
+    slide(tab, middle_of(wall), at(10, 10))
+    expect saved_draft(tab).layout.obstacles == [wall_at(40, 30, 40 + side, 30 + side)]
+  }
+}
+
+test "on a phone, a corner still resizes" {
+  set_time_limit(120s)
+  tab = open_phone_workshop()
+  lay_out(tab, [wall_at(30, 20, 50, 30)])
+  tab.type("Selected piece", "Wall 1")
+  drag(tab, :finger, at(50, 30), at(54, 34))
+  expect saved_draft(tab).layout.obstacles == [wall_at(30, 20, 54, 34)]
 }
