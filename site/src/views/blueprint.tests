@@ -287,3 +287,77 @@ test "on a phone, a corner still resizes" {
   drag(tab, :finger, at(50, 30), at(54, 34))
   expect saved_draft(tab).layout.obstacles == [wall_at(30, 20, 54, 34)]
 }
+
+fn shifted(it: Obstacle, by: Point) -> Obstacle {
+  Obstacle {
+    material: it.material,
+    left: it.left + by.x,
+    top: it.top + by.y,
+    right: it.right + by.x,
+    bottom: it.bottom + by.y,
+  }
+}
+
+test "a wall of any size moves by its middle, whether it's selected, or a neighbor is, or neither" {
+  set_time_limit(120s)
+  (across, down) = (each(1, 3, 6), each(1, 2, 4))
+  wall = wall_at(30, 20, 30 + across, 20 + down)
+  neighbors = [wall_at(30, 19, 31, 20), car_at(30, 20 + down)]
+  tab = open_phone_workshop()
+  for selected in ["Select a piece…", "Wall 1", "Wall 2", "Cars 3"] {
+    lay_out(tab, [wall].list() + neighbors)
+    tab.type("Selected piece", selected)
+    slide(tab, middle_of(wall), at(10, 5))
+    expect saved_draft(tab).layout.obstacles == [shifted(wall, at(10, 5))].list() + neighbors
+  }
+}
+
+test "a finger needn't be exactly on the middle of a small piece that's selected" {
+  set_time_limit(120s)
+  piece = each(wall_at(30, 20, 31, 21), wall_at(30, 20, 34, 24), car_at(30, 20))
+  tab = open_phone_workshop()
+
+  // Each of these is about 7 px from the middle.
+  for (x, y) in [(10, 10), (-10, 10), (-15, 0), (0, -15)] {
+    lay_out(tab, [piece])
+    tab.type("Selected piece", if piece.material == :concrete { "Wall 1" } else { "Cars 1" })
+    slide(tab, middle_of(piece).plus(Point { x, y }), at(10, 5))
+    expect saved_draft(tab).layout.obstacles == [shifted(piece, at(10, 5))]
+  }
+}
+
+test "each corner of a wall goes where it's dragged, though its handle overlaps another" {
+  set_time_limit(120s)
+  wall = each(wall_at(30, 20, 34, 24), wall_at(30, 20, 50, 21), wall_at(30, 20, 32, 30))
+  tab = open_phone_workshop()
+  for (corner, by, resized) in [
+    (at(wall.left, wall.top), Point { x: -3, y: -4 }, Obstacle { ..wall, left: 27, top: 16 }),
+    (
+      at(wall.right, wall.top),
+      Point { x: 3, y: -4 },
+      Obstacle { ..wall, right: wall.right + 3, top: 16 },
+    ),
+    (
+      at(wall.left, wall.bottom),
+      Point { x: -3, y: 4 },
+      Obstacle { ..wall, left: 27, bottom: wall.bottom + 4 },
+    ),
+  ] {
+    lay_out(tab, [wall])
+    tab.type("Selected piece", "Wall 1")
+    slide(tab, corner.times(10), by)
+    expect saved_draft(tab).layout.obstacles == [resized]
+  }
+}
+
+test "a mouse can both move and resize the smallest wall" {
+  set_time_limit(120s)
+  tab = open_draft(Layout { ..layout.empty.layout, obstacles: [wall_at(30, 20, 31, 21)] })
+  tab.type("Selected piece", "Wall 1")
+  tab.point_at(picture, 305.0, 205.0)
+  tab.pointer_down()
+  tab.point_at(picture, 405.0, 305.0)
+  tab.pointer_up()
+  drag(tab, :mouse, at(41, 31), at(44, 33))
+  expect saved_draft(tab).layout.obstacles == [wall_at(40, 30, 44, 33)]
+}
