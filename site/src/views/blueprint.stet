@@ -10,6 +10,7 @@ import ../rules/layout { Layout }
 import ../rules/plane { Direction, Point, Rect, meter }
 import ./drawing { Box, placement, units, units_per_meter }
 import ./gates { GateMouth }
+import ./grip { Grip, aimed_at, corner_of, extent, paint_for, piece_in }
 import ./paint { BayPaint }
 import ./saucer { Saucer }
 import ./scenery { Backdrop, Structure }
@@ -54,15 +55,15 @@ fn edit_for_arrow(piece: Piece, direction: Direction, is_resizing: Bool) -> Edit
   :nudge(piece, direction.by(1))
 }
 
-// What a pointer can take hold of. Dragging over the bare floor draws a wall.
-type Grip = body(Piece) | corner(Int, Corner) | floor
-
 // `from` is in meters. `change` is the edit that letting go would make to that `edition` of the
 // draft.
 data Drag { pointer: Int, edition: Int, grip: Grip, from: (F64, F64), change: Edit? = none }
 
 // A press that strays by no more pixels than this hasn't begun to drag.
 const slop = 3.0
+
+// A finger that's within this many pixels of a piece's middle is on it.
+const fingertip = 10.0
 
 fn meters_at(event: PointerEvent) -> (F64, F64) {
   (event.x / event.width * F64(width), event.y / event.height * F64(height))
@@ -79,12 +80,6 @@ fn Drag.edit_at(self, x: F64, y: F64) -> Edit? {
     :corner(index, corner) => :stretch(index, corner, by)
     :floor => :add(try wall_between(nearest(@from.0, @from.1), nearest(x, y)))
   }
-}
-
-table piece_in(grip: Grip) -> Piece? {
-  :body(piece)      => piece
-  :corner(index, _) => :obstacle(index)
-  :floor            => none
 }
 
 pub view Blueprint() {
@@ -113,7 +108,9 @@ pub view Blueprint() {
   fn begin(event: PointerEvent) {
     grip = replace(edit @touched, :floor)
     if event.button != 0 or @drag is not none { return }
-    take_hold(event.id, grip, meters_at(event))
+    reach = (if event.touch { fingertip } else { slop }) / event.width * F64(width)
+    from = meters_at(event)
+    take_hold(event.id, aimed_at(draft.plan, grip, from, reach), from)
   }
 
   action take_hold(pointer: Int, grip: Grip, from: (F64, F64)) {
@@ -212,8 +209,8 @@ view Grips(plan: Layout, selected: Piece?, on.touch: Grip) {
         <circle
           class="corner"
           class.rising={corner.is_right != corner.is_bottom}
-          cx={units(if corner.is_right { area.right } else { area.left })}
-          cy={units(if corner.is_bottom { area.bottom } else { area.top })}
+          cx={units(corner_of(area, corner).x)}
+          cy={units(corner_of(area, corner).y)}
           r="5"
           on.pointerdown={on.touch(:corner(index, corner))}
         />
@@ -221,27 +218,6 @@ view Grips(plan: Layout, selected: Piece?, on.touch: Grip) {
     }
   }
 }
-
-// The part of the picture that a piece takes up.
-fn extent(plan: Layout, piece: Piece) -> Rect {
-  match piece {
-    :obstacle(index) => plan.obstacles[index].block().area
-    :mouth(letter) => mouth_extent(pair_of(plan, letter).gate().entry)
-    :twin(letter) => mouth_extent(pair_of(plan, letter).gate().exit)
-    :entrance => plan.ship().bounds()
-    :bay => if paint_for(plan) is some(paint) {
-      paint.bounds()
-    } else {
-      in_meters(plan.bay.x - 3, plan.bay.y - 3, plan.bay.x + 3, plan.bay.y + 3)
-    }
-  }
-}
-
-// This takes in the mouth's sign.
-fn mouth_extent(mouth: Mouth) -> Rect { mouth.strip(7) }
-
-// The chosen shape is drawn even while no route leads to it.
-fn paint_for(plan: Layout) -> Bay? { Bay.along(try plan.shape, [], plan.bay) }
 
 view Drawing(plan: Layout) {
   live shell = plan.shell()
