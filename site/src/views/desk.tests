@@ -4,12 +4,12 @@ import ../helpers { hold, open_game, open_new_night }
 with test_tabs
 
 const find_the_bay = "That's the very shape on my form. Now find the bay."
-const more_gates = "That's the very shape on my form, but you'll need more gates to get to the bay."
+pub const more_gates = "That's the very shape on my form, but you'll need more gates to get to the bay."
 
-fn said(tab: BrowserTab) -> Text { tab.texts(css(".remark")).join("") }
+pub fn said(tab: BrowserTab) -> Text { tab.texts(css(".remark")).join("") }
 
 // Has the valet take these gates, and takes the ship back half a second later.
-fn ride_through(tab: BrowserTab, letters: Str) {
+pub fn ride_through(tab: BrowserTab, letters: Str) {
   tab.press("v")
   expect becomes_true(90s, () => tab.texts(css(".log b")).join("") == letters)
   wait(500ms)
