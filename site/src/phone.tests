@@ -1,6 +1,8 @@
 // The game on a phone that's on its side.
-import test_tabs { BrowserTab, css }
+import test_tabs { BrowserTab, becomes_true, css }
 import ./helpers { open_new_night, open_on_phone }
+import ./rules/layout { at }
+import ./rules/link { fragment_for, shared_rooms }
 import ./views/desk { more_gates, ride_through, said }
 
 with test_tabs
@@ -31,4 +33,29 @@ test "the header, the garage, the remark and the pad all show whole" {
   ride_through(tab, "BDC")
   expect said(tab) == more_gates
   for (width, height) in phones { expect_all_in_view(tab, width, height) }
+}
+
+type Scene = arriving | longest_remark | parked
+
+// The widths take in both sides of 860 px, where the styles change. Tablets begin at 600 px high.
+test "it all shows on any phone from 640 by 360 up, whatever the attendant says" {
+  set_time_limit(240s)
+  tab = open_on_phone(640, 360)
+  match each(Scene.all) {
+    :arriving => {}
+    :longest_remark => {
+      var crowded = shared_rooms()
+      crowded.layout.pairs[1].first = at(38, 14)
+      tab.visit("/#{fragment_for(crowded)}")
+      expect said(tab).ends_with("that a ship could be partway into both.")
+    }
+    :parked => {
+      tab.press("v")
+      expect becomes_true(60s, () => tab.is_visible("Next garage"))
+    }
+  }
+
+  for width in [640, 660, 680, 700, 720, 760, 790, 820, 860, 861, 960, 1100] {
+    for height in [360, 384, 430, 500, 501, 599] { expect_all_in_view(tab, width, height) }
+  }
 }
