@@ -58,9 +58,10 @@ h1 { margin: 0 auto 0 0; font-size: 1.35rem }
   .tool-name { display: none }
 }
 
-/* A phone on its side has the controls beside the garage, and the ticket below. */
-@media (orientation: landscape) and (max-height: 500px) {
+/* A phone on its side has the controls beside the garage, and the ticket below. The garage takes all
+   the height that a header of one row leaves, so the heading shrinks and wraps to keep it to one. */
+@media (orientation: landscape) and (max-height: 500px), (orientation: landscape) and (pointer: coarse) and (max-height: 599px) {
   main { grid-template-columns: minmax(0, 1fr); gap: 6px; padding: 4px 8px }
-  h1 { font-size: 1rem }
+  h1 { flex: 1; font-size: clamp(0.7rem, 5vw - 21px, 1rem); line-height: 1.15 }
   .play { grid-template-columns: minmax(0, calc((100dvh - 56px) * 1.6)) minmax(250px, 1fr) }
 }

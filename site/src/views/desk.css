@@ -20,7 +20,7 @@
   .remark { flex-basis: 70%; min-height: 76px; padding: 6px 12px; font-size: 0.875rem }
 }
 
-@media (orientation: landscape) and (max-height: 500px) {
+@media (orientation: landscape) and (max-height: 500px), (orientation: landscape) and (pointer: coarse) and (max-height: 599px) {
   .desk { flex-flow: column nowrap; align-items: stretch }
   .attendant { display: none }
   .remark { flex-basis: auto; font-size: 0.875rem }

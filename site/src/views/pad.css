@@ -30,7 +30,7 @@ button.held { background: #ffd23f; box-shadow: none; color: #12152a }
 .down { grid-area: down }
 .right { grid-area: right }
 
-@media (max-width: 860px), (max-height: 500px) {
+@media (max-width: 860px), (max-height: 500px), (pointer: coarse) and (max-height: 599px) {
   .pad {
     grid-template: "brake . up ." 60px "brake left down right" 60px / 1.5fr 1fr 1fr 1fr;
     gap: 6px;

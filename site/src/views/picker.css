@@ -28,3 +28,7 @@ i { width: 4px; height: 4px; border-radius: 50%; background: #464d6b }
   .picker { order: 1; width: 100% }
   button, .workshop { flex: 1; width: auto; min-width: 0; padding: 0 }
 }
+
+@media (max-width: 720px) and (orientation: landscape) {
+  .picker { gap: 2px }
+}
