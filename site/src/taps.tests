@@ -139,9 +139,14 @@ test "a touch that slides off any button in the header, or is interrupted, press
   }
 }
 
-test "a touch that scrolls the page from a button presses nothing" {
+test "a touch that scrolls the page from a button presses nothing, even after a mouse has" {
   set_time_limit(120s)
   tab = open_on_phone(390, 640)
+  if each(false, true) {
+    tab.click("Night shift")
+    tab.press("escape")
+  }
+
   before = state(tab)
   top = tab.bounding_box("Night shift").y
   tab.finger_down("Night shift", 16.0, 34.0)

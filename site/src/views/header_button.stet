@@ -21,14 +21,19 @@ pub view HeaderButton(children: view(), on.press, ...button) {
     }
   }
 
+  fn lift(event: PointerEvent, is_kept: Bool) {
+    landing = @landings.swap_remove(event.id)
+    @is_tapped = is_kept and landing is not none
+  }
+
   // The button keeps hold of a mouse that's dragged off it, and so gets its click. One that comes
   // from a key has no count, and no place.
   <button
     on.click={if event.click_count == 0 or is_over(event) { on.press() }}
     on.pointerdown={@landings[event.id] = (event.x, event.y)}
     on.pointermove={follow(event)}
-    on.pointercancel={_ = @landings.swap_remove(event.id)}
-    on.pointerup={@is_tapped = @landings.swap_remove(event.id) is not none}
+    on.pointercancel={lift(event, false)}
+    on.pointerup={lift(event, true)}
     on.touchend.prevent={if replace(edit @is_tapped, false) { on.press() }}
     ...
   >
