@@ -106,23 +106,25 @@ pub view Blueprint() {
   }
 
   fn begin(event: PointerEvent) {
-    grip = replace(edit @touched, :floor)
+    handle = replace(edit @touched, :floor)
     if event.button != 0 or @drag is not none { return }
     reach = (if event.touch { fingertip } else { slop }) / event.width * F64(width)
     from = meters_at(event)
-    take_hold(event.id, aimed_at(draft.plan, grip, from, reach), from)
+    grip = aimed_at(draft.plan, handle, from, reach)
+    @drag = Drag { pointer: event.id, edition: draft.edition, grip, from }
+    select_by_pointer(piece_in(grip))
   }
 
-  action take_hold(pointer: Int, grip: Grip, from: (F64, F64)) {
-    skip if running
+  action select_by_pointer(piece: Piece?) {
+    restart if running
 
-    // A number that's still being typed has to go to its own piece before the drag begins. The
-    // focus leaves its field in one draw, and the field has reported it by the next.
+    // A number that's still being typed goes to its own piece first, and that doesn't end the drag.
+    // The focus leaves its field in one draw, and the field has reported it by the next.
     Window.focus("blueprint")
     await next_draw()
     await next_draw()
-    draft.select(piece_in(grip))
-    @drag = Drag { pointer, edition: draft.edition, grip, from }
+    draft.select(piece)
+    if edit @drag is some(it) { it.edition = draft.edition }
   }
 
   fn follow(event: PointerEvent) {
