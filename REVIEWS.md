@@ -1,5 +1,7 @@
 # Reviews
 
+Nothing below is still open. The bugs are fixed, and so are the attendant's remark, the selection after Undo and the phone on its side. The owner has settled the other questions as the game stands.
+
 ## 2027-01-09, at 0dbcfb0
 
 One small bug was found. No panic, wrong stamp, wrong par or stranded ship was seen.
