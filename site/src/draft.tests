@@ -1,7 +1,7 @@
 import json
 import test_tabs { BrowserTab, css }
 import ./helpers { open_draft, saved_draft }
-import ./rules/layout { Layout, two_rooms, wall_at }
+import ./rules/layout { Layout, Obstacle, two_rooms, wall_at }
 
 with test_tabs
 
@@ -97,4 +97,16 @@ test "after Undo, Redo or another tab's edit, the selection is the same piece or
     // Undoing a move or a resize costs nobody their selection.
     if move is :undo | :redo and cast.names == before { expect position(tab) == place }
   }
+}
+
+test "another tab's edit drops the selection even if the workshop is closed, or the tab is hidden" {
+  is_hidden = each(false, true)
+  tab = open_draft(two_rooms())
+  tab.type("Selected piece", "Wall 1")
+  if is_hidden { tab.hide() } else { tab.click("Close") }
+  theirs = Layout { ..two_rooms(), obstacles: each(List<Obstacle>(), [wall_at(5, 5, 6, 6)].list()) }
+  tab.store(:local, "draft", json.encode(Design { title: "", layout: theirs }))
+  if is_hidden { tab.show() } else { tab.click("Workshop") }
+  tab.press_in(css(".blueprint"), "delete")
+  expect position(tab) == -1 and saved_draft(tab).layout == theirs
 }
