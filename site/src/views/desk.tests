@@ -4,7 +4,9 @@ import ../helpers { hold, open_game, open_new_night }
 with test_tabs
 
 const find_the_bay = "That's the very shape on my form. Now find the bay."
-pub const more_gates = "That's the very shape on my form, but you'll need more gates to get to the bay."
+
+pub const more_gates =
+  "That's the very shape on my form, but you'll need more gates to get to the bay."
 
 pub fn said(tab: BrowserTab) -> Text { tab.texts(css(".remark")).join("") }
 
