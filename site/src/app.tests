@@ -1,6 +1,6 @@
 import test_tabs { becomes_true, css, open_tab, role, wait }
-import ./helpers {
-  FakeSpeaker, drawn_as, hold, hold_until, open_game, park_in_first_garage, position, stop,
+import ./helpers/page {
+  FakeSpeaker, drawn_as, hold, hold_until, open_game, park_in_first_garage, position,
 }
 
 with test_tabs

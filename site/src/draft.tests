@@ -1,7 +1,8 @@
 import json
 import test_tabs { BrowserTab, css }
-import ./helpers { open_draft, saved_draft }
-import ./rules/layout { Layout, Obstacle, two_rooms, wall_at }
+import ./helpers/layouts { two_rooms, wall_at }
+import ./helpers/page { open_draft, saved_draft }
+import ./rules/layout { Layout, Obstacle }
 
 with test_tabs
 

@@ -1,5 +1,5 @@
 import test_tabs { becomes_true, css, role, wait }
-import ./helpers {
+import ./helpers/page {
   creep_into_first_bay, drawn_as, hold, hold_until, open_game, open_new_night, park_in_first_garage,
   position,
 }

@@ -1,6 +1,6 @@
 import random
 import test_tabs { BrowserTab, becomes_true, css, role, wait }
-import ./helpers { creep_into_first_bay, drawn_as, hold, open_game, position }
+import ./helpers/page { creep_into_first_bay, drawn_as, hold, open_game, position }
 
 with test_tabs
 

@@ -1,8 +1,8 @@
 // The game on a phone that's on its side.
 import test_tabs { BrowserTab, becomes_true, css }
-import ./helpers { open_new_night, open_on_phone }
-import ./rules/layout { at }
-import ./rules/link { fragment_for, shared_rooms }
+import ./helpers/layouts { at, shared_rooms }
+import ./helpers/page { open_new_night, open_on_phone }
+import ./rules/link { fragment_for }
 import ./views/desk { more_gates, ride_through, said }
 
 with test_tabs

@@ -1,14 +1,14 @@
 import random
+import ./helpers/layouts { bays_of, level_of }
+import ./helpers/random_layouts { random_layout }
 import ./rules/atlas { Atlas }
 import ./rules/flight { Flight }
-import ./rules/inspection { level_of }
 import ./rules/level { Level }
 import ./rules/levels { day_shift, numbered }
 import ./rules/night_shift
 import ./rules/plane { Direction, Point }
 import ./rules/pose { Bulk }
 import ./rules/ship { Ship }
-import ./rules/survey { bays_of, random_layout }
 import ./rules/thrusters { Controls }
 import ./rules/valet { Valet }
 

@@ -1,5 +1,5 @@
 import test_tabs { BrowserTab, open_tab, wait }
-import ./helpers { FakeSpeaker, hold }
+import ./helpers/page { FakeSpeaker, hold }
 
 with test_tabs, Speaker = FakeSpeaker {}
 

@@ -1,6 +1,6 @@
 // The header's buttons on a touch screen, where a finger is often on the pad.
 import test_tabs { BrowserTab, css, role, wait }
-import ./helpers { hold, hold_until, open_on_phone, position }
+import ./helpers/page { hold, hold_until, open_on_phone, position }
 
 with test_tabs
 

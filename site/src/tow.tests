@@ -1,8 +1,10 @@
 import test_tabs { BrowserTab, becomes_true, css, role, wait }
-import ./helpers { hold, hold_until, open_draft, open_game, park_in_first_garage, position, stop }
-import ./rules/layout { Layout, at, two_rooms }
+import ./helpers/layouts { at, two_rooms, with_short_approach }
+import ./helpers/page {
+  hold, hold_until, open_draft, open_game, park_in_first_garage, position, stop,
+}
+import ./rules/layout { Layout }
 import ./rules/pose { Pose }
-import ./rules/towing { with_short_approach }
 
 with test_tabs
 

@@ -4,7 +4,7 @@
 import ./bay { margin }
 import ./garage { Garage, interior }
 import ./gate { Gate, Mouth }
-import ./plane { Direction, Point, Rect, meter }
+import ./plane { Direction, Point, meter }
 import ./pose { Bulk, Pose }
 import ./ship { Ship }
 

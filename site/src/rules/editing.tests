@@ -1,4 +1,5 @@
-import ./layout { at, empty, two_rooms, wall_at }
+import ../helpers/layouts { at, two_rooms, wall_at }
+import ./layout { empty }
 
 fn after(start: Layout, edits: [Edit]) -> Layout {
   var edited = start

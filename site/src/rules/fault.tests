@@ -1,4 +1,5 @@
-import ./layout { Obstacle, at, pair, two_rooms, wall_at }
+import ../helpers/layouts { at, pair, two_rooms, wall_at }
+import ./layout { Obstacle }
 import ./plane { Direction }
 import ./pose { Bulk }
 

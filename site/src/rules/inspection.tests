@@ -1,17 +1,15 @@
 import random
+import ../helpers/layouts {
+  at, bays_of, level_of, pair, two_rooms, wall_at, with_divided_mouth, with_gap, with_offset_exit,
+  with_overhang,
+}
+import ../helpers/random_layouts { random_layout }
 import ./gate { Gate }
-import ./layout { at, copy_of, pair, two_rooms, wall_at }
+import ./layout { copy_of }
 import ./levels { numbered }
 import ./pose { Bulk, Pose }
-import ./survey {
-  bays_of, random_layout, with_divided_mouth, with_gap, with_offset_exit, with_overhang,
-}
 import ./thrusters { Controls }
 import ./visit { Visit }
-
-pub fn level_of(layout: Layout, shape: Pose) -> Level {
-  approve(Design { title: "", layout: Layout { ..layout, shape } }).level
-}
 
 // This flies it again, in case the inspection's own flight is at fault.
 fn flown(level: Level) -> Visit {
@@ -127,7 +125,7 @@ test "there's a hint wherever a ship is flown, even against a wall or inside a g
 }
 
 // Corridors wind from the left of the garage to the right, each just wide enough for the ship.
-pub fn winding(arrival: Bulk) -> Layout {
+fn winding(arrival: Bulk) -> Layout {
   (wide, high) = match arrival {
     :small => (4, 3)
     :medium => (7, 5)

@@ -1,37 +1,5 @@
+import ../helpers/layouts { two_rooms }
 import ./levels { numbered }
-import ./plane { Direction }
-
-pub fn at(x: Int, y: Int) -> Place { Point { x, y } }
-
-pub fn wall_at(left: Int, top: Int, right: Int, bottom: Int) -> Obstacle {
-  Obstacle { material: :concrete, left, top, right, bottom }
-}
-
-pub fn pair(
-  letter: Letter,
-  change: Change,
-  first: Place,
-  facing: Direction,
-  width: Int,
-  twin: Place,
-) -> Pair {
-  Pair { letter, change, first, facing, width, twin }
-}
-
-// The draft that most of the workshop's tests start from.
-pub fn two_rooms(shape: Pose? = none) -> Layout {
-  Layout {
-    obstacles: [wall_at(38, 2, 42, 48)],
-    pairs: [
-      pair(:a, :mirror, at(38, 12), :left, 8, at(78, 12)),
-      pair(:b, :grow, at(38, 36), :left, 8, at(42, 36)),
-    ],
-    entrance: at(20, 12),
-    arrival: :medium,
-    bay: at(60, 25),
-    shape,
-  }
-}
 
 test "a twin's facing and width follow from its first mouth" {
   twins = two_rooms().gates().map(gate => (gate.exit.facing, gate.exit.width))

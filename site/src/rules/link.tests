@@ -1,31 +1,10 @@
 import random
-import ./editing { Edit }
+import ../helpers/layouts { largest, shared_rooms }
+import ../helpers/random_layouts { random_layout }
 import ./fault { Fault }
 import ./inspection { approve }
-import ./layout { copy_of, pair, at, two_rooms, wall_at }
+import ./layout { copy_of }
 import ./levels { numbered }
-import ./survey { random_layout }
-import ./title { longest_emoji }
-
-pub const zoe = "<b>Zoë & Harv</b> #1?"
-
-pub fn shared_rooms() -> Design {
-  Design { title: zoe, layout: two_rooms(Pose { is_mirrored: true }) }
-}
-
-// It has 40 walls and rows of cars, five gates and 40 of the longest emoji, and passes inspection.
-pub fn largest() -> Design {
-  var plan = shared_rooms().layout
-  for _ in 0..3 { plan = Edit.add_gate.applied_to(plan) }
-  plan.pairs[4].first = at(60, 48)
-  plan.pairs[4].twin = at(60, 2)
-  for x in 8..27 {
-    plan.obstacles.extend([wall_at(x, 2, x + 1, 3 + x % 3), wall_at(x, 47, x + 1, 48)])
-  }
-
-  plan.obstacles.push(Obstacle { material: :parked_cars, left: 66, top: 46, right: 76, bottom: 48 })
-  Design { title: longest_emoji.repeat(40), layout: plan }
-}
 
 test "a link reads back as the design that it was made from" (seed: u32, text: Text, shape: Pose?) {
   design = Design { title: text, layout: Layout { ..random_layout(seed), shape } }

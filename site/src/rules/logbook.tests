@@ -1,9 +1,9 @@
 import random
+import ../helpers/layouts { at, two_rooms, wall_at }
+import ../helpers/random_layouts { random_layout }
 import ./editing { Edit }
-import ./layout { at, two_rooms, wall_at }
 import ./plane { Point }
 import ./pose { Pose }
-import ./survey { random_layout }
 
 fn parked(layout: Layout) -> Logbook {
   var book = Logbook {}

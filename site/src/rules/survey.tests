@@ -1,26 +1,18 @@
-import random { Rng }
-import ./atlas { Atlas }
-import ./fault
-import ./gate { Letter, Mouth }
-import ./layout { Layout, Obstacle, Pair, at, copy_of, is_allowed, pair, two_rooms, wall_at }
-import ./levels { numbered }
-import ./plane { Direction, meter, opposite }
-import ./pose { Bulk, Change }
-
-pub fn bays_of(layout: Layout) -> List<Bay> {
-  expect fault.in_structure(layout).is_empty()
-  bays(Garage(layout.blocks(), layout.gates()), layout.ship(), layout.bay)
+import ../helpers/layouts {
+  at, bays_of, two_rooms, with_divided_mouth, with_gap, with_offset_exit, with_overhang,
 }
+import ../helpers/random_layouts { random_layout }
+import ./atlas { Atlas }
+import ./layout { Layout, copy_of }
+import ./levels { numbered }
+import ./plane
+import ./pose
 
 fn offers(layout: Layout) -> List<Text> {
   bays_of(layout).map(bay => {
     fin = if bay.pose.is_mirrored { "mirrored" } else { "as built" }
     "{bay.pose.bulk.name} {fin} {bay.route.size}"
   })
-}
-
-pub fn with_gap(lower_wall: Int) -> Layout {
-  Layout { ..two_rooms(), obstacles: [wall_at(38, 2, 42, 22), wall_at(38, lower_wall, 42, 48)] }
 }
 
 test "Two Rooms offers three shapes" {
@@ -44,42 +36,13 @@ test "a shape isn't offered if its paint would touch a wall, though the ship has
   expect offers(Layout { ..two_rooms(), bay: at(60, 42) }).has("large as built 1")
 }
 
-// The wall is clear of a large ship's paint, but 40 cm inside the bumpers of one that's centered.
-pub fn with_overhang() -> Layout {
-  Layout { ..two_rooms(), obstacles: [wall_at(38, 2, 42, 48), wall_at(58, 18, 70, 21)] }
-}
-
 test "a shape is offered if the ship can park, though not dead center" {
   expect offers(with_overhang()).has("large as built 1")
-}
-
-// The only way to the bay is through B. Ahead of its twin there's just a 9 m gap, which is off
-// center.
-pub fn with_offset_exit(gap_top: Int) -> Layout {
-  Layout {
-    ..two_rooms(),
-    obstacles: [
-      wall_at(38, 2, 42, 48),
-      wall_at(45, 2, 47, gap_top),
-      wall_at(45, gap_top + 9, 47, 48),
-    ],
-    pairs: [two_rooms().pairs[1]],
-  }
 }
 
 test "a ship can come out of a mouth anywhere between its posts" {
   top = each(26..38)
   expect offers(with_offset_exit(top)) == if 28 <= top <= 35 { ["large as built 1"] } else { [] }
-}
-
-// A wall divides the garage, apart from the 3 m in front of a mouth.
-pub fn with_divided_mouth() -> Layout {
-  Layout {
-    ..two_rooms(),
-    obstacles: [wall_at(2, 25, 75, 26)],
-    pairs: [pair(:a, :turn_right, at(78, 25), :left, 16, at(20, 2))],
-    bay: at(40, 38),
-  }
 }
 
 test "a ship can use a mouth to get round a wall, without taking the gate" {
@@ -102,82 +65,6 @@ test "a copy of one of the game's garages offers its own shape, with its own par
 
 test "Order of Business offers every shape but the one that arrives" {
   expect bays_of(copy_of(numbered(3)).layout).size == 23
-}
-
-fn between(edit rng: Rng, low: Int, high: Int) -> Int { low + rng.below(high - low + 1) }
-
-fn random_place(edit rng: Rng) -> Point { at(between(edit rng, 2, 78), between(edit rng, 2, 48)) }
-
-// A wall that's near a place, or runs from there to an outer wall.
-fn random_wall(edit rng: Rng, near: Point) -> Obstacle {
-  left = (near.x + between(edit rng, -12, 10)).clamp(2, 76)
-  top = (near.y + between(edit rng, -12, 10)).clamp(2, 46)
-  (right, bottom) = (left + between(edit rng, 1, 2), top + between(edit rng, 1, 2))
-  match rng.below(6) {
-    0 => wall_at(2, top, right, bottom)
-    1 => wall_at(left, 2, right, bottom)
-    2 => wall_at(left, top, 78, bottom)
-    3 => wall_at(left, top, right, 48)
-    else => wall_at(left, top, right, bottom)
-  }
-}
-
-// A place on an outer wall, on the one that divides Two Rooms, or out in the open.
-fn random_mouth(edit rng: Rng, facing: Direction) -> Point {
-  (place, is_outer) = (random_place(edit rng), rng.chance(0.5))
-  if rng.chance(0.3) {
-    return at(between(edit rng, 12, 68), between(edit rng, 12, 38))
-  }
-
-  match facing {
-    :left => at(if is_outer { 78 } else { 38 }, place.y)
-    :right => at(if is_outer { 2 } else { 42 }, place.y)
-    :up => at(place.x, 48)
-    :down => at(place.x, 2)
-  }
-}
-
-// The least wall that a mouth needs, unless it's in an outer one.
-fn backing(mouth: Mouth) -> Obstacle? {
-  area = mouth.strip(-1)
-  Obstacle.between(
-    :concrete,
-    area.left / meter,
-    area.top / meter,
-    area.right / meter,
-    area.bottom / meter,
-  )
-}
-
-// A layout with no faults in its structure, and with walls crowded round its mouths and its bay.
-pub fn random_layout(seed: Int) -> Layout {
-  var rng = random.new(seed)
-  var layout = Layout { ..two_rooms(), pairs: [], arrival: Bulk.all[rng.below(3)] }
-  layout.bay = at(between(edit rng, 50, 70), between(edit rng, 10, 40))
-  count = between(edit rng, 2, 5)
-  while layout.pairs.size < count {
-    (change, facing, width) =
-      (Change.all[rng.below(6)], Direction.all[rng.below(4)], between(edit rng, 4, 16))
-    if not is_allowed(change, width) { continue }
-    first = random_mouth(edit rng, facing)
-    twin = random_mouth(edit rng, change.redirect(opposite(facing)))
-    added = pair(Letter.all[layout.pairs.size], change, first, facing, width, twin)
-    tried = Layout {
-      ..layout,
-      pairs: layout.pairs + [added],
-      obstacles: layout.obstacles + [added.gate().entry, added.gate().exit].filter_map(backing),
-    }
-
-    if fault.in_structure(tried).is_empty() { layout = tried }
-  }
-
-  for _ in 0..between(edit rng, 4, 24) {
-    places = layout.ways().map(gate => gate.entry.at) + [layout.bay]
-    layout.obstacles.push(random_wall(edit rng, places[rng.below(places.size)]))
-    if not fault.in_structure(layout).is_empty() { _ = layout.obstacles.pop() }
-  }
-
-  layout
 }
 
 fn expect_the_models_offers(layout: Layout) {

@@ -1,4 +1,4 @@
-pub const longest_emoji = "👩🏽‍❤️‍💋‍👨🏿"
+import ../helpers/layouts { longest_emoji }
 
 test "a title has up to 40 characters, of any kind" {
   character = each("a", "ë", "e\u{308}", "🛸", "🇳🇿", "👨‍👩‍👧‍👦", longest_emoji)

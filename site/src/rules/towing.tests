@@ -1,11 +1,12 @@
+import ../helpers/layouts { at, pair, two_rooms, two_rooms_with, wall_at, with_short_approach }
+import ../helpers/random_layouts { random_layout }
 import ./atlas { Atlas }
 import ./fault
-import ./gate { Gate }
-import ./layout { Layout, Obstacle, Pair, at, pair, two_rooms, wall_at }
+import ./gate
+import ./layout { Layout }
 import ./levels { numbered }
 import ./plane { meter }
 import ./pose { Bulk, footprints }
-import ./survey { random_layout }
 
 const centimeter = meter / 100
 
@@ -26,17 +27,10 @@ fn landing(layout: Layout, bulk: Bulk, x: Int, y: Int) -> (Int, Int) {
   (ship.center().x / centimeter, ship.center().y / centimeter)
 }
 
-fn two_rooms_with(walls: [Obstacle], pairs: [Pair] = two_rooms().pairs) -> Layout {
-  Layout { ..two_rooms(), obstacles: two_rooms().obstacles + walls, pairs, entrance: at(10, 40) }
-}
-
 test "a ship that went in off center is set down centered, a meter from the mouth" {
   expect landing(two_rooms(), :medium, 3_799, 1_370) == (3_380, 1_200)
   expect landing(two_rooms(), :small, 3_800, 910) == (3_540, 1_200)
 }
-
-// The wall is 7 m from gate A's first mouth, and a medium ship is 6.4 m long.
-pub fn with_short_approach() -> Layout { two_rooms_with([wall_at(30, 8, 31, 16)]) }
 
 test "with a wall in the way, the ship is set down nearer the mouth" {
   expect landing(with_short_approach(), :medium, 3_800, 1_300) == (3_430, 1_200)

@@ -1,14 +1,14 @@
 import random
+import ../helpers/layouts { bays_of, level_of }
+import ../helpers/random_layouts { random_layout }
 import ./bay { Clearance }
 import ./flight { pose_after }
 import ./garage { Garage }
 import ./gate { Gate, Mouth }
-import ./inspection { level_of }
 import ./level { Level }
 import ./levels { numbered }
 import ./plane { Point }
 import ./pose { Bulk, Pose }
-import ./survey { bays_of, random_layout }
 import ./ticket
 
 const center = Point { x: 40, y: 25 }

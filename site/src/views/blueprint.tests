@@ -1,7 +1,8 @@
 import json
 import test_tabs { BrowserTab, css, open_blank_tab, role }
-import ../helpers { enter, open_draft, open_on_phone, open_workshop, saved_draft }
-import ../rules/layout { Design, Layout, Obstacle, at, two_rooms, wall_at }
+import ../helpers/layouts { at, two_rooms, wall_at }
+import ../helpers/page { enter, open_draft, open_on_phone, open_workshop, saved_draft }
+import ../rules/layout { Design, Layout, Obstacle }
 import ../rules/plane { Point }
 
 with test_tabs

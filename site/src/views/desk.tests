@@ -1,5 +1,5 @@
 import test_tabs { BrowserTab, becomes_true, css, wait }
-import ../helpers { hold, open_game, open_new_night }
+import ../helpers/page { hold, open_game, open_new_night }
 
 with test_tabs
 

@@ -1,7 +1,7 @@
 import json
 import random
 import test_tabs { BrowserTab, css, open_blank_tab, wait }
-import ../helpers { hold, hold_until, open_game, position, stop }
+import ../helpers/page { hold, hold_until, open_game, position, stop }
 import ../rules/night_shift
 import ../rules/progress { Parking, Progress }
 import ../rules/ticket { Stamp }

@@ -1,5 +1,5 @@
 import test_tabs { css, open_blank_tab, wait }
-import ../helpers { hold, hold_until, open_game, position, stop }
+import ../helpers/page { hold, hold_until, open_game, position, stop }
 
 with test_tabs
 

@@ -1,10 +1,11 @@
 import json
-import test_tabs { BrowserTab, becomes_true, css, open_tab, role, wait }
-import ../helpers {
+import test_tabs { BrowserTab, becomes_true, css, role }
+import ../helpers/layouts { at, two_rooms }
+import ../helpers/page {
   drawn_as, hold, hold_until, move_piece, open_draft, open_workshop, park_in_first_garage, position,
   stop,
 }
-import ../rules/layout { Layout, at, two_rooms }
+import ../rules/layout { Layout }
 import ../rules/logbook { Logbook }
 import ../rules/pose { Pose }
 

@@ -1,6 +1,9 @@
 import test_tabs { BrowserTab, css, role }
-import ../helpers { add_wall, enter, move_piece, open_draft, open_game, open_workshop, saved_draft }
-import ../rules/layout { Layout, two_rooms, wall_at }
+import ../helpers/layouts { two_rooms, wall_at }
+import ../helpers/page {
+  add_wall, enter, move_piece, open_draft, open_game, open_workshop, saved_draft,
+}
+import ../rules/layout { Layout }
 
 with test_tabs
 

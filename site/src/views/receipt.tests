@@ -1,5 +1,5 @@
 import test_tabs { BrowserTab, css, role, wait }
-import ../helpers {
+import ../helpers/page {
   creep_into_first_bay, hold, hold_until, open_game, park_in_first_garage, position, stop,
 }
 

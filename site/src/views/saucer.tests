@@ -1,6 +1,6 @@
 // The rules go by the ship's outline, but a player goes by its picture, which Chromium measures.
 import test_tabs { BrowserTab, becomes_true, css, wait }
-import ../helpers { open_game }
+import ../helpers/page { open_game }
 import ../rules/bay { Bay }
 import ../rules/levels { day_shift }
 import ../rules/plane { Rect, meter }

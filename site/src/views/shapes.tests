@@ -1,8 +1,9 @@
 import test_tabs { BrowserTab, becomes_true, css, role }
-import ../helpers {
+import ../helpers/layouts { two_rooms }
+import ../helpers/page {
   add_wall, enter, move_piece, open_draft, open_game, open_new_night, position, saved_draft,
 }
-import ../rules/layout { copy_of, two_rooms }
+import ../rules/layout { copy_of }
 import ../rules/levels { numbered }
 import ../rules/pose { Pose }
 

@@ -1,7 +1,10 @@
-import test_tabs { BrowserTab, becomes_true, css, open_blank_tab, open_tab, role, wait }
-import ../helpers { drawn_as, hold, open_draft, open_game, open_new_night, position, saved_draft }
-import ../rules/layout { Design, Layout, at }
-import ../rules/link { fragment_for, largest, shared_rooms, zoe }
+import test_tabs { BrowserTab, becomes_true, css, open_blank_tab, open_tab, role }
+import ../helpers/layouts { at, largest, shared_rooms, zoe }
+import ../helpers/page {
+  drawn_as, hold, open_draft, open_game, open_new_night, position, saved_draft,
+}
+import ../rules/layout { Design, Layout }
+import ../rules/link { fragment_for }
 
 with test_tabs
 

@@ -1,5 +1,5 @@
 import test_tabs { BrowserTab, css }
-import ../helpers { drawn_as, hold_until, open_game, position }
+import ../helpers/page { drawn_as, hold_until, open_game, position }
 import ../rules/levels { day_shift }
 
 with test_tabs

@@ -1,7 +1,6 @@
 import test_tabs { css, open_tab, role, wait }
-import ../helpers { hold, open_draft, open_game, open_workshop, position }
-import ../rules/link { largest, shared_rooms, zoe }
-import ../rules/title { longest_emoji }
+import ../helpers/layouts { largest, longest_emoji, shared_rooms, zoe }
+import ../helpers/page { hold, open_draft, open_game, open_workshop, position }
 
 with test_tabs
 

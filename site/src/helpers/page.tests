@@ -1,8 +1,8 @@
 // Helpers for the page tests, which fly the ship by its keys and watch where it's drawn.
 import json
 import test_tabs { BrowserTab, css, open_blank_tab, open_tab, wait }
-import ./rules/layout { Design, Layout }
-import ./speaker { Speaker }
+import ../rules/layout { Design, Layout }
+import ../speaker { Speaker }
 
 pub data FakeSpeaker { wakes: Int = 0, tunes: Int = 0 }
 
