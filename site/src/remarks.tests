@@ -1,6 +1,7 @@
 import random
 import ./helpers/layouts { bays_of, level_of }
 import ./helpers/random_layouts { random_layout }
+import ./helpers/rides { Ride, after_gates }
 import ./rules/atlas { Atlas }
 import ./rules/flight { Flight }
 import ./rules/level { Level }
@@ -10,7 +11,6 @@ import ./rules/plane { Direction, Point }
 import ./rules/pose { Bulk }
 import ./rules/ship { Ship }
 import ./rules/thrusters { Controls }
-import ./rules/valet { Valet }
 
 fn said_of(visit: Visit) -> Text? { on(visit, HomeStretch(visit.flight.garage, visit.bay)) }
 
@@ -38,10 +38,7 @@ test "a ship that's sinking into a gate in the floor isn't over the bay in the r
 }
 
 test "the third garage's mirror comes after a turn, so it's up and down that are swapped" {
-  level = day_shift[2]
-  plan = level.plan_from(level.start()) else panic("there's no way to the bay")
-  var driver = Valet(level.garage, plan), visit = level.begin()
-  while visit.flight.gates_taken.size < 2 { visit.tick(driver.steer(visit.flight)) }
+  visit = after_gates(day_shift[2], 2)
   expect said_of(visit) == "Mirrored, controls and all. Your ↑ and ↓ have swapped."
 }
 
@@ -61,12 +58,11 @@ test "whenever the attendant says that two keys have swapped, they have" {
 // wanders off, by the thrusters and by tows.
 fn expect_true_directions(level: Level, seed: Int) {
   map = Atlas(level.garage, [level.entrance, level.bay.center])
-  var driver = level.valet() else panic("there's no way to the bay")
-  var visit = level.begin(), rng = random.new(seed)
-  for index in 0..level.bay.route.size {
-    while visit.flight.gates_taken.size == index { visit.tick(driver.steer(visit.flight)) }
-    if visit.flight.ship.pose != level.bay.pose { continue }
-    var stray = copy visit
+  var ride = Ride(level), rng = random.new(seed)
+  for count in 1..=level.bay.route.size {
+    ride.fly_through(count)
+    if ride.visit.flight.ship.pose != level.bay.pose { continue }
+    var stray = copy ride.visit
     for _ in 0..6 {
       expect_true_remark(level, map, stray)
       controls = Controls { x: rng.below(3) - 1, y: rng.below(3) - 1 }

@@ -4,39 +4,28 @@ import ../helpers/layouts {
   with_overhang,
 }
 import ../helpers/random_layouts { random_layout }
+import ../helpers/rides { Ride, after_gates, expect_valet_parks }
 import ./gate { Gate }
 import ./layout { copy_of }
 import ./levels { numbered }
 import ./pose { Bulk, Pose }
 import ./thrusters { Controls }
-import ./visit { Visit }
-
-// This flies it again, in case the inspection's own flight is at fault.
-fn flown(level: Level) -> Visit {
-  var valet = level.valet() else panic("there's no way to the bay")
-  var visit = level.begin()
-  for _ in 0..3_600 * ticks_per_second {
-    if visit.is_parked() { break }
-    visit.tick(valet.steer(visit.flight))
-  }
-
-  expect visit.is_parked() and visit.flight.scrapes == 0
-  visit
-}
 
 fn names(route: [Gate]) -> List<Text> {
   route.map(gate => if gate.is_back { "{gate.letter.name} back" } else { gate.letter.name })
 }
 
 test "the valet takes A, B backward and A to a small bay in Two Rooms" {
-  visit = flown(level_of(two_rooms(), Pose { bulk: :small }))
-  expect names(visit.flight.gates_taken) == ["a", "b back", "a"]
+  level = level_of(two_rooms(), Pose { bulk: :small })
+  expect names(level.bay.route) == ["a", "b back", "a"]
+  expect_valet_parks(level)
 }
 
 test "a chosen shape's par follows the gap" {
   (lower_wall, par) = each((27, 2), (26, 6))
   level = level_of(with_gap(lower_wall), Pose { bulk: :large, is_mirrored: true })
-  expect level.bay.route.size == par and flown(level).flight.gates_taken.size == par
+  expect level.bay.route.size == par
+  expect_valet_parks(level)
 }
 
 test "a design isn't approved without a shape that's on offer" {
@@ -77,7 +66,9 @@ test "a copy of one of the game's garages passes, with the same par" {
 
 fn expect_every_offer_flown(layout: Layout) {
   for bay in bays_of(layout) {
-    expect flown(level_of(layout, bay.pose)).flight.gates_taken == bay.route
+    level = level_of(layout, bay.pose)
+    expect level.bay.route == bay.route
+    expect_valet_parks(level)
   }
 }
 
@@ -100,13 +91,12 @@ test "wherever the valet has got to, the hint is the gate that it takes next" (s
   layout = random_layout(seed)
   bay = bays_of(layout).last() else return
   level = level_of(layout, bay.pose)
-  var valet = level.valet() else panic("there's no way to the bay")
-  var visit = level.begin(), rng = random.new(seed)
-  while not visit.is_parked() {
-    next = bay.route.get(visit.flight.gates_taken.size)
-    expect level.hint(visit.flight)
+  var ride = Ride(level), rng = random.new(seed)
+  while not ride.visit.is_parked() {
+    next = bay.route.get(ride.visit.flight.gates_taken.size)
+    expect level.hint(ride.visit.flight)
       == if next is some(gate) { :take_gate(gate) } else { :go_to_bay }
-    for _ in 0..rng.below(1_000) { visit.tick(valet.steer(visit.flight)) }
+    for _ in 0..rng.below(1_000) { ride.tick() }
   }
 }
 
@@ -114,9 +104,7 @@ test "there's a hint wherever a ship is flown, even against a wall or inside a g
   set_time_limit(120s)
   layout = random_layout(seed)
   level = level_of(layout, (bays_of(layout).last() else return).pose)
-  var valet = level.valet() else panic("there's no way to the bay")
-  var visit = level.begin(), rng = random.new(seed)
-  while visit.flight.gates_taken.is_empty() { visit.tick(valet.steer(visit.flight)) }
+  var visit = after_gates(level, 1), rng = random.new(seed)
   for _ in 0..8 {
     controls = Controls { x: rng.below(3) - 1, y: rng.below(3) - 1, is_braking: rng.chance(0.5) }
     for _ in 0..rng.below(200) { visit.tick(controls) }
@@ -146,8 +134,7 @@ fn winding(arrival: Bulk) -> Layout {
 
 test "the valet flies long corridors that the ship only just fits" {
   arrival = each(Bulk.all)
-  expect flown(level_of(winding(arrival), Pose {
-    bulk: arrival,
-    is_mirrored: true,
-  })).flight.gates_taken.size == 1
+  level = level_of(winding(arrival), Pose { bulk: arrival, is_mirrored: true })
+  expect level.bay.route.size == 1
+  expect_valet_parks(level)
 }

@@ -1,21 +1,25 @@
+import ../helpers/rides { Ride, expect_valet_parks }
+import ./chart
+import ./flight
 import ./plane { meter }
 import ./ship { Ship }
 import ./thrusters { Controls }
-import ./valet { Valet, flown_by_valet }
-import ./chart
-import ./flight
 
 test "each garage of the day shift is sound" { expect_sound(day_shift[each(0..day_shift.size)]) }
 
-pub fn expect_sound(level: Level) {
+test "the first two hundred nights are sound" { expect_sound(night_shift.level(each(1..=200))) }
+
+type LateNight = Int where 200 < it <= 1_000_000
+
+test "later nights are sound" (night: LateNight) { expect_sound(night_shift.level(night)) }
+
+fn expect_sound(level: Level) {
   // The ship arrives the wrong size, with its fin on the wrong side.
   bay = level.bay
   expect bay.pose.bulk != bay.arrival.bulk and bay.pose.is_mirrored != bay.arrival.is_mirrored
 
   // The bay's route can really be flown, without a scrape.
-  visit = flown_by_valet(level)
-  expect visit.is_parked() and visit.flight.scrapes == 0
-  expect visit.flight.gates_taken == bay.route
+  expect_valet_parks(level, seconds: 120)
 
   expect level.garage.is_open(bay.bounds())
   for gate in level.garage.gates { expect_set_in_a_wall(level.garage, gate.entry) }
@@ -57,12 +61,11 @@ test "however it's flown, a ship never jumps a wall" (
 
 test "all along the valet's way, the hint is the gate that it takes next" {
   level = day_shift[each(0..day_shift.size)]
-  plan = level.plan_from(level.start()) else panic("there's no way to the bay")
-  var driver = Valet(level.garage, plan), visit = level.begin()
+  var ride = Ride(level)
   for index, gate in level.bay.route {
-    expect level.hint(visit.flight) == :take_gate(gate)
-    while visit.flight.gates_taken.size == index { visit.tick(driver.steer(visit.flight)) }
+    expect level.hint(ride.visit.flight) == :take_gate(gate)
+    ride.fly_through(index + 1)
   }
 
-  expect level.hint(visit.flight) == :go_to_bay
+  expect level.hint(ride.visit.flight) == :go_to_bay
 }

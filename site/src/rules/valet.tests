@@ -1,22 +1,9 @@
+import ../helpers/rides { expect_valet_parks }
 import ./bay { Bay }
 import ./garage { wall }
 import ./gate { Gate, Mouth }
 import ./level { Level }
 import ./pose { Pose }
-import ./thrusters { ticks_per_second }
-import ./visit { Visit }
-
-// Lets the valet fly a level for up to two minutes.
-pub fn flown_by_valet(level: Level) -> Visit {
-  plan = level.plan_from(level.start()) else panic("there's no way to the bay")
-  var valet = Valet(level.garage, plan), visit = level.begin()
-  for _ in 0..120 * ticks_per_second {
-    if visit.is_parked() { break }
-    visit.tick(valet.steer(visit.flight))
-  }
-
-  visit
-}
 
 // A shrinking gate loops from the floor to the ceiling, and a duct leads to the bay.
 fn duct_level(duct_height: Int) -> Level {
@@ -47,8 +34,5 @@ test "the search finds each size that fits a corridor, by the fewest gates first
 }
 
 test "the valet threads a duct and parks without a scrape" {
-  level = duct_level(4)
-  visit = flown_by_valet(level)
-  expect visit.is_parked() and visit.flight.scrapes == 0
-  expect visit.flight.gates_taken == level.bay.route
+  expect_valet_parks(duct_level(4), seconds: 120)
 }

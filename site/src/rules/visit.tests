@@ -1,6 +1,7 @@
 import random
 import ../helpers/layouts { bays_of, level_of }
 import ../helpers/random_layouts { random_layout }
+import ../helpers/rides { Ride, after_gates }
 import ./bay { Clearance }
 import ./flight { pose_after }
 import ./garage { Garage }
@@ -71,17 +72,11 @@ test "clearance is measured on each side" {
     == Clearance { left: 20_000, right: 0, top: 30_000, bottom: -10_000 }
 }
 
-// The valet flies until the visit is so.
-fn flown_until(level: Level, is_done: fn(Visit) -> Bool) -> Visit {
-  var visit = level.begin(), valet = level.valet() else panic("there's no way to the bay")
-  while not is_done(visit) { visit.tick(valet.steer(visit.flight)) }
-  visit
-}
-
 test "a tow on the last tick before parking starts the count again, and after that there's none" {
   level = numbered(0)
-  var visit = flown_until(level, it => it.settled_ticks == settling_ticks - 1)
-  var parked = copy visit
+  var ride = Ride(level)
+  ride.fly_until(it => it.settled_ticks == settling_ticks - 1)
+  var visit = copy ride.visit, parked = copy ride.visit
   expect visit.tow() == :took_back(level.bay.route[1]) and visit.settled_ticks == 0
 
   parked.tick(Controls { is_braking: true })
@@ -117,7 +112,7 @@ fn expect_tow(level: Level, edit visit: Visit) {
 fn expect_tows_to_follow_the_ticket(level: Level, seed: Int) {
   var rng = random.new(seed)
   count = 1 + rng.below(level.bay.route.size)
-  var visit = flown_until(level, it => it.flight.gates_taken.size == count)
+  var visit = after_gates(level, count)
   for turn in 0..60 {
     if visit.is_parked() { return }
     if turn >= 30 or rng.chance(0.15) {
