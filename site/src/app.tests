@@ -1,6 +1,6 @@
 import test_tabs { becomes_true, css, open_tab, role, wait }
 import ./helpers/page {
-  FakeSpeaker, drawn_as, hold, hold_until, open_game, park_in_first_garage, position,
+  FakeSpeaker, changes_taken, drawn_as, hold, hold_until, open_game, park_in_first_garage, position,
 }
 
 with test_tabs
@@ -180,7 +180,7 @@ test "a gate is taken with the sound on" {
   tab.set_frame_rate(10)
   tab.click("3. Parallel Parking")
   hold(tab, "right", 4s)
-  expect tab.texts(css(".log .what")) == ["turn right"] and not tab.is_visible(role(:alert))
+  expect changes_taken(tab) == ["turn right"] and not tab.is_visible(role(:alert))
 }
 
 test "on a phone, the garage and the controls are both on the screen" {

@@ -20,7 +20,10 @@ fn Cast.step_to(edit self, names: [Int]) {
   @names = names
 }
 
-fn position(tab: BrowserTab) -> Int { tab.value("Selected piece").to_int() else panic("no number") }
+fn selected_index(tab: BrowserTab) -> Int {
+  tab.value("Selected piece").to_int() else panic("no number")
+}
+
 fn labels(tab: BrowserTab) -> List<Text> { tab.texts(css(".choice option"))[1..].list() }
 
 // The other tab leaves as many walls as there were, and none of them in the same place in the list.
@@ -37,7 +40,7 @@ fn swap_a_wall(tab: BrowserTab, edit cast: Cast, name: Int) {
 
 // Any name from `fresh` up is unused.
 fn play(tab: BrowserTab, edit cast: Cast, move: Move, fresh: Int) {
-  (before, place) = (saved_draft(tab), position(tab))
+  (before, place) = (saved_draft(tab), selected_index(tab))
   var names = copy cast.names
   match move {
     :nudge => tab.press_in(css(".blueprint"), "down")
@@ -52,7 +55,7 @@ fn play(tab: BrowserTab, edit cast: Cast, move: Move, fresh: Int) {
     }
     :add_gate => {
       tab.click("Add gate")
-      for _ in 0..2 { names.insert(position(tab), fresh) }
+      for _ in 0..2 { names.insert(selected_index(tab), fresh) }
     }
     :start_over => {
       tab.click("Copy the open garage")
@@ -91,12 +94,12 @@ test "after Undo, Redo or another tab's edit, the selection is the same piece or
     before = copy cast.names
     play(tab, edit cast, move, 10 * (turn + 1))
     expect labels(tab).size == cast.names.size
-    if move is :undo | :redo | :other_tab and position(tab) >= 0 {
-      expect cast.names[position(tab)] == before[place]
+    if move is :undo | :redo | :other_tab and selected_index(tab) >= 0 {
+      expect cast.names[selected_index(tab)] == before[place]
     }
 
     // Undoing a move or a resize costs nobody their selection.
-    if move is :undo | :redo and cast.names == before { expect position(tab) == place }
+    if move is :undo | :redo and cast.names == before { expect selected_index(tab) == place }
   }
 }
 
@@ -109,5 +112,5 @@ test "another tab's edit drops the selection even if the workshop is closed, or 
   tab.store(:local, "draft", json.encode(Design { title: "", layout: theirs }))
   if is_hidden { tab.show() } else { tab.click("Workshop") }
   tab.press_in(css(".blueprint"), "delete")
-  expect position(tab) == -1 and saved_draft(tab).layout == theirs
+  expect selected_index(tab) == -1 and saved_draft(tab).layout == theirs
 }

@@ -1,7 +1,7 @@
-import test_tabs { becomes_true, css, role, wait }
+import test_tabs { becomes_true, css, wait }
 import ./helpers/page {
-  creep_into_first_bay, drawn_as, hold, hold_until, open_game, open_new_night, park_in_first_garage,
-  position,
+  changes_taken, creep_into_first_bay, drawn_as, gates_taken, hold, open_game, open_new_night,
+  park_in_first_garage, position, remark, take_gates,
 }
 import ./rules/night_shift
 
@@ -14,7 +14,7 @@ test "parking is remembered, and the next visit starts at the next garage" {
   expect tab.texts(css("h2")) == ["Visitor Parking"] and not tab.is_visible("Next garage")
 
   park_in_first_garage(tab)
-  expect tab.has_text(role(:status), "That's parked.") and tab.is_visible("Next garage")
+  expect remark(tab).contains("That's parked.") and tab.is_visible("Next garage")
   expect tab.texts(css(".banner .won")) == ["No detours", "No scrapes", "Well centered"]
   tab.press("enter")
   tab.press("enter")
@@ -29,19 +29,19 @@ test "parking is remembered, and the next visit starts at the next garage" {
 test "restarting partway through a gate puts everything back" {
   set_time_limit(120s)
   tab = open_game()
-  hold_until(tab, "right", () => tab.count(css(".log li")) == 1)
-  expect tab.has_text(role(:status), "Your left is now your right.")
+  take_gates(tab, "right")
+  expect remark(tab).contains("Your left is now your right.")
   tab.press("r")
   wait(1s)
   expect drawn_as(tab, ".ship") == "translate(240 120) rotate(0) scale(2 2)"
   expect tab.is_visible("None yet") and tab.count(css(".emerging")) == 0
-  expect tab.has_text(role(:status), "Your bay is downstairs.")
+  expect remark(tab).contains("Your bay is downstairs.")
 }
 
 test "Backspace restarts, once however long it's held" {
   set_time_limit(120s)
   tab = open_game()
-  hold_until(tab, "right", () => tab.count(css(".log li")) == 1)
+  take_gates(tab, "right")
   tab.key_down("backspace")
   expect position(tab) == (24.0, 12.0) and tab.is_visible("None yet")
   hold(tab, "right", 1s)
@@ -79,11 +79,11 @@ test "a hint circles one mouth, until the next gate is taken" {
   tab.click("5. Return Ticket")
   tab.press("h")
   expect tab.texts(css(".hinted .change")) == ["shrink"]
-  expect tab.has_text(role(:status), "Try gate A, marked “shrink”.")
+  expect remark(tab).contains("Try gate A, marked “shrink”.")
 
   // This is the wrong way, so the next hint is to go back.
-  hold_until(tab, "right", () => tab.count(css(".log li")) == 1)
-  expect tab.count(css(".hinted")) == 0 and tab.texts(css(".log .what")) == ["grow"]
+  take_gates(tab, "right")
+  expect tab.count(css(".hinted")) == 0 and changes_taken(tab) == ["grow"]
   tab.click("Hint")
   expect tab.texts(css(".hinted .change")) == ["shrink"]
 }
@@ -91,12 +91,12 @@ test "a hint circles one mouth, until the next gate is taken" {
 test "the hint follows the ship forward, and back again" {
   set_time_limit(120s)
   tab = open_game()
-  hold_until(tab, "right", () => tab.count(css(".log li")) == 2)
+  take_gates(tab, "right", count: 2)
   tab.press("h")
-  expect tab.has_text(role(:status), "No more gates.") and tab.count(css(".hinted")) == 0
-  hold_until(tab, "left", () => tab.count(css(".log li")) == 3)
+  expect remark(tab).contains("No more gates.") and tab.count(css(".hinted")) == 0
+  take_gates(tab, "left")
   tab.press("h")
-  expect tab.has_text(role(:status), "Try gate B, marked “grow”.")
+  expect remark(tab).contains("Try gate B, marked “grow”.")
   expect drawn_as(tab, ".hinted > g:first-child") == "translate(420 360) rotate(90)"
 }
 
@@ -109,7 +109,7 @@ test "on the night shift, each hint circles the mouth that the valet then takes"
     tab.press("h")
     at = gate.entry.at.times(10)
     expect drawn_as(tab, ".hinted > g:first-child").starts_with("translate({at.x} {at.y})")
-    expect becomes_true(30s, () => tab.count(css(".log li")) > index)
+    expect becomes_true(30s, () => gates_taken(tab).size > index)
   }
 }
 
@@ -119,8 +119,8 @@ test "the valet parks, but earns nothing" {
   tab.click("Valet")
   tab.click("Valet")
   wait(20s)
-  expect tab.has_text(role(:status), "That's how it's done.")
-  expect tab.texts(css(".log .what")) == ["mirror", "grow"]
+  expect remark(tab).contains("That's how it's done.")
+  expect changes_taken(tab) == ["mirror", "grow"]
   expect tab.count(css(".earned, .won")) == 0 and tab.is_visible("1. Visitor Parking")
 }
 
@@ -156,7 +156,7 @@ test "however a control is touched, the valet lets go" {
   tab = open_game()
   tab.press("v")
   wait(200ms)
-  expect tab.has_text(role(:status), "Watch closely.")
+  expect remark(tab).contains("Watch closely.")
   match each(Touch.all) {
     :tap_key => tab.press(key)
     :tap_pad => tab.click(button)
@@ -167,7 +167,7 @@ test "however a control is touched, the valet lets go" {
   }
 
   wait(200ms)
-  expect tab.has_text(role(:status), "Your bay is downstairs.")
+  expect remark(tab).contains("Your bay is downstairs.")
 }
 
 test "choosing another garage sends the valet away" {

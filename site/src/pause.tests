@@ -1,6 +1,6 @@
 import random
 import test_tabs { BrowserTab, becomes_true, css, role, wait }
-import ./helpers/page { creep_into_first_bay, drawn_as, hold, open_game, position }
+import ./helpers/page { creep_into_first_bay, drawn_as, gates_taken, hold, open_game, position }
 
 with test_tabs
 
@@ -57,7 +57,7 @@ test "the valet waits for the list of nights, and then carries on" {
   pause_for(tab, 30s, "Night shift")
   expect tab.is_visible("None yet")
   expect becomes_true(20s, () => tab.is_visible("Valet parked"))
-  expect tab.texts(css(".log b")) == ["A", "B"] and tab.count(css(".earned, .won")) == 0
+  expect gates_taken(tab) == "AB" and tab.count(css(".earned, .won")) == 0
   expect tab.stored(:local, "progress") is none
 }
 

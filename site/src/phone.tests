@@ -1,9 +1,8 @@
 // The game on a phone that's on its side.
-import test_tabs { BrowserTab, becomes_true, css }
+import test_tabs { BrowserTab, css }
 import ./helpers/layouts { at, shared_rooms }
-import ./helpers/page { open_new_night, open_on_phone }
+import ./helpers/page { let_the_valet_park, open_new_night, open_on_phone, remark, ride_through }
 import ./rules/link { fragment_for }
-import ./views/desk { more_gates, ride_through, said }
 
 with test_tabs
 
@@ -31,7 +30,8 @@ test "the header, the garage, the remark and the pad all show whole" {
 
   open_new_night(tab)
   ride_through(tab, "BDC")
-  expect said(tab) == more_gates
+  expect remark(tab)
+    == "That's the very shape on my form, but you'll need more gates to get to the bay."
   for (width, height) in phones { expect_all_in_view(tab, width, height) }
 }
 
@@ -47,12 +47,9 @@ test "it all shows on any phone from 640 by 360 up, whatever the attendant says"
       var crowded = shared_rooms()
       crowded.layout.pairs[1].first = at(38, 14)
       tab.visit("/#{fragment_for(crowded)}")
-      expect said(tab).ends_with("that a ship could be partway into both.")
+      expect remark(tab).ends_with("that a ship could be partway into both.")
     }
-    :parked => {
-      tab.press("v")
-      expect becomes_true(60s, () => tab.is_visible("Next garage"))
-    }
+    :parked => { let_the_valet_park(tab) }
   }
 
   for width in [640, 660, 680, 700, 720, 760, 790, 820, 860, 861, 960, 1100] {

@@ -1,6 +1,6 @@
 // The header's buttons on a touch screen, where a finger is often on the pad.
 import test_tabs { BrowserTab, css, role, wait }
-import ./helpers/page { hold, hold_until, open_on_phone, position }
+import ./helpers/page { gates_taken, hold, hold_until, open_on_phone, position, tally }
 
 with test_tabs
 
@@ -15,7 +15,6 @@ fn tap(tab: BrowserTab, target: Str) {
 
 fn hold_brake(tab: BrowserTab) { tab.finger_down("Brake", 20.0, 20.0, finger: thumb) }
 fn is_braking(tab: BrowserTab) -> Bool { tab.count(css(".held.brake")) == 1 }
-fn tally(tab: BrowserTab) -> Text { tab.texts(css(".tally")).join("") }
 
 fn after_both_gates() -> BrowserTab {
   tab = open_on_phone(390, 800)
@@ -34,7 +33,7 @@ test "Tow, Hint and Restart answer a tap while a finger is on the brake" {
   tap(tab, "Hint")
   expect tab.texts(css(".hinted .letter")) == ["B"]
   tap(tab, "Restart")
-  expect position(tab) == (24.0, 12.0) and tab.count(css(".log b")) == 0 and is_braking(tab)
+  expect position(tab) == (24.0, 12.0) and gates_taken(tab).is_empty() and is_braking(tab)
 }
 
 test "with no other finger down, a tap tows once and mutes once" {

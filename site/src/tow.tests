@@ -1,7 +1,8 @@
 import test_tabs { BrowserTab, becomes_true, css, role, wait }
 import ./helpers/layouts { at, two_rooms, with_short_approach }
 import ./helpers/page {
-  hold, hold_until, open_draft, open_game, park_in_first_garage, position, stop,
+  gates_taken, hold, hold_until, open_draft, open_game, park_in_first_garage, position, remark,
+  stop, take_gates,
 }
 import ./rules/layout { Layout }
 import ./rules/pose { Pose }
@@ -10,17 +11,9 @@ with test_tabs
 
 const no_gate = "No tow. There's no gate on your ticket to take back."
 
-fn lines(tab: BrowserTab) -> Int { tab.count(css(".log li")) }
 fn struck_out(tab: BrowserTab) -> List<Text> { tab.texts(css(".log .undone b")) }
 fn shape(tab: BrowserTab) -> Text { tab.texts(css(".comparison .ours")).join(", ") }
-fn remark(tab: BrowserTab) -> Text { tab.texts(css(".remark")).join("") }
 fn ticket(tab: BrowserTab) -> List<Text> { tab.texts(css(".ticket")) }
-
-// Holds a key until the ticket has this many more lines.
-fn take_gates(tab: BrowserTab, key: Str, count: Int = 1) {
-  goal = lines(tab) + count
-  hold_until(tab, key, () => lines(tab) == goal)
-}
 
 // Creeps until the ship has got far enough, and stops there.
 fn creep(tab: BrowserTab, key: Str, is_there: fn((F64, F64)) -> Bool) {
@@ -42,7 +35,7 @@ test "a tow takes back gate A, and lines the ship up for another go" {
   expect remark(tab) == "Towed back through A. No charge, but it goes on your ticket."
 
   take_gates(tab, "right")
-  expect tab.texts(css(".log b")) == ["A", "A", "A"] and struck_out(tab).size == 2
+  expect gates_taken(tab) == "AAA" and struck_out(tab).size == 2
   expect remark(tab).starts_with("Mirrored, controls and all.")
 }
 
@@ -152,7 +145,7 @@ test "a tow takes the ship back from the valet, and the visit still earns nothin
   set_time_limit(120s)
   tab = open_game()
   tab.press("v")
-  expect becomes_true(20s, () => lines(tab) == 1)
+  expect becomes_true(20s, () => gates_taken(tab).size == 1)
   tab.press("t")
   wait(3s)
   expect position(tab) == (73.8, 12.0) and remark(tab).starts_with("Towed back through A.")
@@ -169,7 +162,7 @@ test "with no gate to take back, the valet flies on and a hint's circle stays" {
   tab.press("t")
   wait(1s)
   expect remark(tab) == no_gate and tab.count(css(".hinted")) == 1
-  expect becomes_true(20s, () => lines(tab) == 1)
+  expect becomes_true(20s, () => gates_taken(tab).size == 1)
   expect remark(tab).starts_with("Watch closely.")
 }
 
@@ -215,9 +208,9 @@ test "T does nothing while the game is paused" {
   tab.click(each("Help", "Night shift", "Workshop"))
   tab.press("t")
   tab.press("escape")
-  expect lines(tab) == 1
+  expect gates_taken(tab).size == 1
   tab.press("t")
-  expect lines(tab) == 2
+  expect gates_taken(tab).size == 2
 }
 
 test "where a wall has the spot, the ship is set down short of it, and can go on" {

@@ -1,6 +1,6 @@
 // Helpers for the page tests, which fly the ship by its keys and watch where it's drawn.
 import json
-import test_tabs { BrowserTab, css, open_blank_tab, open_tab, wait }
+import test_tabs { BrowserTab, becomes_true, css, open_blank_tab, open_tab, role, wait }
 import ../rules/layout { Design, Layout }
 import ../speaker { Speaker }
 
@@ -90,6 +90,24 @@ pub fn position(tab: BrowserTab) -> (F64, F64) {
   (meters[0], meters[1])
 }
 
+// What the attendant is saying. It's found by its role, which is what has it read aloud.
+pub fn remark(tab: BrowserTab) -> Text { only_text(tab, role(:status)) }
+
+// The letters of the ticket's lines, such as "ABB".
+pub fn gates_taken(tab: BrowserTab) -> Text { tab.texts(css(".log li b")).join("") }
+
+pub fn changes_taken(tab: BrowserTab) -> List<Text> { tab.texts(css(".log li .what")) }
+pub fn tally(tab: BrowserTab) -> Text { only_text(tab, css(".tally")) }
+
+// What the workshop says, under its picture, of the piece that's selected.
+pub fn readout(tab: BrowserTab) -> Text { only_text(tab, css(".readout .selected")) }
+
+fn only_text(tab: BrowserTab, target: Str) -> Text {
+  texts = tab.texts(target)
+  expect texts.size == 1
+  texts[0]
+}
+
 // Holds a key until something is so, for up to twenty seconds.
 pub fn hold_until(tab: BrowserTab, key: Str, is_done: fn() -> Bool) {
   tab.key_down(key)
@@ -100,6 +118,26 @@ pub fn hold_until(tab: BrowserTab, key: Str, is_done: fn() -> Bool) {
 
   tab.key_up(key)
   expect is_done()
+}
+
+// Holds a key until the ticket has this many more lines.
+pub fn take_gates(tab: BrowserTab, key: Str, count: Int = 1) {
+  goal = gates_taken(tab).size + count
+  hold_until(tab, key, () => gates_taken(tab).size == goal)
+}
+
+pub fn let_the_valet_park(tab: BrowserTab) {
+  tab.press("v")
+  expect becomes_true(60s, () => tab.is_visible("Valet parked"))
+  expect tab.is_visible("Next garage")
+}
+
+// Has the valet take these gates, and takes the ship back half a second later.
+pub fn ride_through(tab: BrowserTab, letters: Str) {
+  tab.press("v")
+  expect becomes_true(90s, () => gates_taken(tab) == letters)
+  wait(500ms)
+  hold(tab, "space", 100ms)
 }
 
 // Flies through both gates of the first garage, and creeps into its bay at (14 m, 37 m).

@@ -1,7 +1,7 @@
 import json
 import test_tabs { BrowserTab, css, open_blank_tab, role }
 import ../helpers/layouts { at, two_rooms, wall_at }
-import ../helpers/page { enter, open_draft, open_on_phone, open_workshop, saved_draft }
+import ../helpers/page { enter, open_draft, open_on_phone, open_workshop, readout, saved_draft }
 import ../rules/layout { Design, Layout, Obstacle }
 import ../rules/plane { Point }
 
@@ -187,10 +187,10 @@ test "whatever changes the draft ends a drag of any kind, and the next drag work
       :other_title => tab.store(:local, "draft", json.encode(Design { ..before, title: "New" }))
     }
 
-    (changed, drawn) = (saved_draft(tab), tab.texts(css(".readout .selected")))
+    (changed, drawn) = (saved_draft(tab), readout(tab))
     expect (changed == before) == (upset == :undo_and_redo)
     tab.point_at(picture, F64(from.x * 10 - 50), F64(from.y * 10 - 50))
-    expect tab.texts(css(".readout .selected")) == drawn
+    expect readout(tab) == drawn
     tab.pointer_up()
     expect saved_draft(tab) == changed
   }

@@ -1,9 +1,9 @@
 import json
-import test_tabs { BrowserTab, becomes_true, css, role }
+import test_tabs { BrowserTab, css, role }
 import ../helpers/layouts { at, two_rooms }
 import ../helpers/page {
-  drawn_as, hold, hold_until, move_piece, open_draft, open_workshop, park_in_first_garage, position,
-  stop,
+  drawn_as, gates_taken, hold, hold_until, let_the_valet_park, move_piece, open_draft,
+  open_workshop, park_in_first_garage, position, stop, take_gates,
 }
 import ../rules/layout { Layout }
 import ../rules/logbook { Logbook }
@@ -15,8 +15,6 @@ const mirrored = Pose { is_mirrored: true }
 const none_yet = "Home-made garages that you've parked will appear here, with their stamps."
 
 fn entries(tab: BrowserTab) -> List<Text> { tab.texts(css(".parked li")) }
-
-fn gates_taken(tab: BrowserTab) -> Int { tab.count(css(".log li")) }
 
 // From gate A's twin. It stops too far to the right to be well centered.
 fn park_from_a(tab: BrowserTab) {
@@ -35,7 +33,7 @@ test "a garage's stamps add up under its latest title, and a changed one has non
   tab = open_draft(two_rooms(mirrored), title: "Two Rooms")
   expect tab.is_visible(none_yet)
   tab.click("Play")
-  hold_until(tab, "right", () => gates_taken(tab) == 1 and position(tab).0 < 72.0)
+  hold_until(tab, "right", () => gates_taken(tab).size == 1 and position(tab).0 < 72.0)
   stop(tab)
   hold_until(tab, "up", () => tab.texts(css(".scrapes")) != ["0"])
   park_from_a(tab)
@@ -45,9 +43,9 @@ test "a garage's stamps add up under its latest title, and a changed one has non
   tab.type("Title", "Annex")
   expect entries(tab) == ["Two Rooms (your draft) No detours"]
   tab.click("Play")
-  hold_until(tab, "right", () => gates_taken(tab) == 1)
-  hold_until(tab, "left", () => gates_taken(tab) == 2)
-  hold_until(tab, "right", () => gates_taken(tab) == 3)
+  take_gates(tab, "right")
+  take_gates(tab, "left")
+  take_gates(tab, "right")
   park_from_a(tab)
   expect tab.texts(css(".banner .won")) == ["No scrapes"]
   tab.reload()
@@ -66,8 +64,7 @@ test "a garage that only the valet has parked isn't listed" {
   set_time_limit(120s)
   tab = open_draft(two_rooms(mirrored))
   tab.click("Play")
-  tab.press("v")
-  expect becomes_true(60s, () => tab.is_visible("Valet parked"))
+  let_the_valet_park(tab)
   tab.click("Workshop")
   expect tab.is_visible(none_yet) and tab.stored(:local, "logbook") is none
 }

@@ -1,13 +1,11 @@
 import test_tabs { BrowserTab, css, role }
 import ../helpers/layouts { two_rooms, wall_at }
 import ../helpers/page {
-  add_wall, enter, move_piece, open_draft, open_game, open_workshop, saved_draft,
+  add_wall, enter, move_piece, open_draft, open_game, open_workshop, readout, saved_draft,
 }
 import ../rules/layout { Layout }
 
 with test_tabs
-
-fn readout(tab: BrowserTab) -> Text { tab.texts(css(".readout .selected")).join("") }
 
 test "Two Rooms can be laid out in the fields, and each twin follows its first mouth" {
   tab = open_workshop()

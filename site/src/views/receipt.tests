@@ -1,6 +1,7 @@
-import test_tabs { BrowserTab, css, role, wait }
+import test_tabs { BrowserTab, css, wait }
 import ../helpers/page {
-  creep_into_first_bay, hold, hold_until, open_game, park_in_first_garage, position, stop,
+  changes_taken, creep_into_first_bay, gates_taken, hold, hold_until, open_game,
+  park_in_first_garage, position, remark, stop, take_gates, tally,
 }
 
 with test_tabs
@@ -32,13 +33,13 @@ test "a ship that's too big has less than no clearance" {
 test "the ticket lists the gates in order, and strikes out one that's undone" {
   set_time_limit(120s)
   tab = open_game()
-  hold_until(tab, "right", () => tab.count(css(".log li")) == 2)
+  take_gates(tab, "right", count: 2)
   expect tab.texts(css(".ours")) == ["large", "mirrored", "up"]
-  hold_until(tab, "left", () => tab.count(css(".log li")) == 3)
-  expect tab.texts(css(".log b")) == ["A", "B", "B"]
-  expect tab.texts(css(".log .what")) == ["mirror", "grow", "shrink"]
+  take_gates(tab, "left")
+  expect gates_taken(tab) == "ABB"
+  expect changes_taken(tab) == ["mirror", "grow", "shrink"]
   expect tab.texts(css(".undone .what")) == ["grow", "shrink"]
-  expect tab.texts(css(".tally")) == ["3, par 2"]
+  expect tally(tab) == "3, par 2"
 }
 
 test "over the bay, the clearances follow the ship" {
@@ -82,7 +83,7 @@ test "a ship in its bay is counted as still just when the ticket reads 0.5 m/s o
   var remarks = Map<Text, Set<Text>>()
   for _ in 0..60 {
     wait(9ms)
-    remarks.get_or_insert(tab.texts(css(".speed"))[0], Set()).add(tab.texts(role(:status))[0])
+    remarks.get_or_insert(tab.texts(css(".speed"))[0], Set()).add(remark(tab))
   }
 
   expect remarks["0.6 m/s"].keys() == ["You're in. Now thrusters off, and come to a stop."]
@@ -100,9 +101,9 @@ test "a tidy park earns every stamp" {
 test "a detour and a scrape each cost their stamp" {
   set_time_limit(120s)
   tab = open_game()
-  hold_until(tab, "right", () => tab.count(css(".log li")) == 1)
+  take_gates(tab, "right")
   hold_until(tab, "left", () => tab.texts(css(".scrapes")) == ["1"])
-  hold_until(tab, "right", () => tab.count(css(".log li")) == 3)
+  hold_until(tab, "right", () => gates_taken(tab).size == 3)
   park_in_first_garage(tab)
   expect tab.texts(css(".earned")) == ["Well centered (earned)"]
 }

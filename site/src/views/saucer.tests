@@ -1,6 +1,6 @@
 // The rules go by the ship's outline, but a player goes by its picture, which Chromium measures.
-import test_tabs { BrowserTab, becomes_true, css, wait }
-import ../helpers/page { open_game }
+import test_tabs { BrowserTab, css, wait }
+import ../helpers/page { let_the_valet_park, open_game }
 import ../rules/bay { Bay }
 import ../rules/levels { day_shift }
 import ../rules/plane { Rect, meter }
@@ -111,8 +111,7 @@ test "a parked saucer that's been turned, mirrored and shrunk is drawn within th
   tab.set_frame_rate(10)
   tab.set_reduced_motion(true)
   tab.click("3. Parallel Parking")
-  tab.press("v")
-  expect becomes_true(60s, () => tab.is_visible("Next garage"))
+  let_the_valet_park(tab)
   slots = measure(tab, bay, ".stage .slots rect")
   for shape in measure(tab, bay, ".ship :not(.bumpers)") { expect is_covered(shape, slots) }
 }

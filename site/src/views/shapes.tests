@@ -1,7 +1,8 @@
-import test_tabs { BrowserTab, becomes_true, css, role }
+import test_tabs { BrowserTab, css }
 import ../helpers/layouts { two_rooms }
 import ../helpers/page {
-  add_wall, enter, move_piece, open_draft, open_game, open_new_night, position, saved_draft,
+  add_wall, enter, let_the_valet_park, move_piece, open_draft, open_game, open_new_night, position,
+  remark, saved_draft, tally,
 }
 import ../rules/layout { copy_of }
 import ../rules/levels { numbered }
@@ -22,8 +23,7 @@ fn marked(tab: BrowserTab) -> List<Text> {
 fn watch_the_valet(tab: BrowserTab) {
   tab.click("Play")
   tab.set_frame_rate(10)
-  tab.press("v")
-  expect becomes_true(90s, () => tab.is_visible("Valet parked"))
+  let_the_valet_park(tab)
   expect tab.texts(css(".scrapes")) == ["0"]
 }
 
@@ -58,7 +58,7 @@ test "a gap of 5 m lets a medium ship through, and narrowing it keeps the chosen
   ]
   tab.click("large, mirrored, dome up, par 2")
   watch_the_valet(tab)
-  expect tab.texts(css(".tally")) == ["2, par 2"]
+  expect tally(tab) == "2, par 2"
 
   tab.click("Workshop")
   enter(tab, "Top", 26)
@@ -148,9 +148,8 @@ test "a home-made garage has hints, and the next garage is the first unparked on
   expect position(tab) == (20.0, 12.0) and tab.is_focused(css("main"))
   expect tab.texts(css(".picker [aria-current=true]")) == ["Workshop"]
   tab.press("h")
-  expect tab.has_text(role(:status), "Try gate B, marked “grow”.")
-  tab.press("v")
-  expect becomes_true(60s, () => tab.is_visible("Next garage"))
+  expect remark(tab).contains("Try gate B, marked “grow”.")
+  let_the_valet_park(tab)
   tab.click("Next garage")
   expect tab.texts(css("h2")) == ["Compacts Only"]
 }

@@ -1,7 +1,8 @@
-import test_tabs { BrowserTab, becomes_true, css, open_blank_tab, open_tab, role }
+import test_tabs { BrowserTab, css, open_blank_tab, open_tab, role }
 import ../helpers/layouts { at, largest, shared_rooms, zoe }
 import ../helpers/page {
-  drawn_as, hold, open_draft, open_game, open_new_night, position, saved_draft,
+  drawn_as, hold, let_the_valet_park, open_draft, open_game, open_new_night, position, remark,
+  saved_draft, tally,
 }
 import ../rules/layout { Design, Layout }
 import ../rules/link { fragment_for }
@@ -36,9 +37,7 @@ test "a link opens the same garage in a browser that has another draft, until an
   theirs = saved_draft(tab)
   tab.visit(address)
   for _ in 0..2 {
-    expect title(tab) == zoe
-      and tab.texts(css(".tally")) == ["0, par 1"]
-      and tab.address() == address
+    expect title(tab) == zoe and tally(tab) == "0, par 1" and tab.address() == address
     expect drawn_as(tab, ".stage .stencil") == "translate(600 250) rotate(0) scale(-2 2)"
     expect position(tab) == (20.0, 12.0) and tab.is_focused(css("main"))
     tab.reload()
@@ -77,7 +76,7 @@ test "a link that's cut short or damaged gives a sentence and the usual garage, 
       "{whole}%zz",
     )
   )
-  expect tab.texts(role(:status)) == [damaged] and title(tab) == "Compacts Only"
+  expect remark(tab) == damaged and title(tab) == "Compacts Only"
   expect tab.stored_keys(:local) == ["progress"] and tab.stored(:local, "progress") == progress
   expect tab.address() == "/"
   tab.click("3. Parallel Parking")
@@ -97,8 +96,7 @@ test "a link whose garage fails inspection says why" {
     (Layout { ..shared_rooms().layout, shape: none }, "No shape is chosen for the bay."),
   )
   tab = open_tab(address_of(Design { title: "Forged", layout: plan }))
-  expect tab.texts(role(:status))
-    == ["That link's garage fails inspection, so here's your usual one. {why}"]
+  expect remark(tab) == "That link's garage fails inspection, so here's your usual one. {why}"
   expect title(tab) == "Visitor Parking" and tab.stored_keys(:local).is_empty()
 }
 
@@ -116,8 +114,7 @@ test "a garage that's played is the address, and stays as it was while the draft
   match each(Exit.all) {
     :new_night => open_new_night(tab)
     :next_garage => {
-      tab.press("v")
-      expect becomes_true(60s, () => tab.is_visible("Next garage"))
+      let_the_valet_park(tab)
       tab.press("enter")
     }
   }
