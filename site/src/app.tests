@@ -183,18 +183,6 @@ test "a gate is taken with the sound on" {
   expect changes_taken(tab) == ["turn right"] and not tab.is_visible(role(:alert))
 }
 
-test "on a phone, the garage and the controls are both on the screen" {
-  set_time_limit(120s)
-  (width, height) = each((360, 640), (844, 390))
-  tab = open_game()
-  tab.resize(width, height)
-  expect not tab.overflows_horizontally(css("html"))
-  for part in [".stage", ".pad"] {
-    box = tab.bounding_box(css(part))
-    expect box.y + box.height <= F64(height)
-  }
-}
-
 test "the brake works when nothing has the focus" {
   set_time_limit(120s)
   tab = open_game()

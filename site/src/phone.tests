@@ -1,7 +1,9 @@
-// The game on a phone that's on its side.
+// How the game fits a phone's screen, upright or on its side, and a laptop's.
 import test_tabs { BrowserTab, css }
 import ./helpers/layouts { at, shared_rooms }
-import ./helpers/page { let_the_valet_park, open_new_night, open_on_phone, remark, ride_through }
+import ./helpers/page {
+  let_the_valet_park, open_game, open_new_night, open_on_phone, remark, ride_through,
+}
 import ./rules/link { fragment_for }
 
 with test_tabs
@@ -54,5 +56,33 @@ test "it all shows on any phone from 640 by 360 up, whatever the attendant says"
 
   for width in [640, 660, 680, 700, 720, 760, 790, 820, 860, 861, 960, 1100] {
     for height in [360, 384, 430, 500, 501, 599] { expect_all_in_view(tab, width, height) }
+  }
+}
+
+test "on a phone, the garage and the controls are both on the screen" {
+  set_time_limit(120s)
+  (width, height) = each((360, 640), (844, 390))
+  tab = open_game()
+  tab.resize(width, height)
+  expect not tab.overflows_horizontally(css("html"))
+  for part in [".stage", ".pad"] {
+    box = tab.bounding_box(css(part))
+    expect box.y + box.height <= F64(height)
+  }
+}
+
+test "the header is one row on a laptop or a phone on its side, and two on an upright phone" {
+  set_time_limit(120s)
+  tab = open_game()
+  for (width, height, rows) in [
+    (1024, 768, 1), (1181, 800, 1), (1280, 600, 1), (1280, 641, 1), (1280, 720, 1), (1366, 650, 1),
+    (1366, 721, 1), (1366, 768, 1), (1440, 900, 1), (800, 360, 1), (320, 640, 2), (360, 640, 2),
+    (390, 844, 2),
+  ] {
+    tab.resize(width, height)
+    (restart, tow) = (tab.bounding_box("Restart"), tab.bounding_box("Tow"))
+    expect tow.y == restart.y and tow.x - (restart.x + restart.width) <= 2.0 and tow.width >= 30.0
+    expect tab.bounding_box(css("main > header")).height <= 40.0 * F64(rows)
+    expect not tab.overflows_horizontally(css("html"))
   }
 }

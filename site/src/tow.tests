@@ -236,21 +236,6 @@ test "the regulations explain the tow, and list its key" {
   expect tab.texts(css("dialog kbd.shortcut")).has("T")
 }
 
-test "with the Tow button, the header is one line on a laptop, and no taller on a phone" {
-  set_time_limit(120s)
-  tab = open_game()
-  for (width, height, rows) in [
-    (1024, 768, 1), (1280, 600, 1), (1280, 641, 1), (1280, 720, 1), (1366, 768, 1), (1440, 900, 1),
-    (800, 360, 1), (320, 640, 2), (360, 640, 2), (390, 844, 2),
-  ] {
-    tab.resize(width, height)
-    (restart, tow) = (tab.bounding_box("Restart"), tab.bounding_box("Tow"))
-    expect tow.y == restart.y and tow.x - (restart.x + restart.width) <= 2.0 and tow.width >= 30.0
-    expect tab.bounding_box(css("main > header")).height <= 40.0 * F64(rows)
-    expect not tab.overflows_horizontally(css("html"))
-  }
-}
-
 test "a remark on a tow gives way when the ship reaches its bay" {
   set_time_limit(120s)
   tab = play(two_rooms(), Pose { is_mirrored: true })

@@ -123,14 +123,6 @@ test "on a phone, the picture and Play are both on the screen, and a long title 
   expect not tab.overflows_horizontally(css("html, .ticket"))
 }
 
-test "on a laptop, the Workshop button doesn't push the header onto a second line" {
-  set_time_limit(120s)
-  (width, height) = each((1366, 650), (1366, 721), (1181, 800))
-  tab = open_game()
-  tab.resize(width, height)
-  expect tab.bounding_box(css("main > header")).height < 50.0
-}
-
 test "clicking about in the workshop at random breaks nothing" {
   set_time_limit(120s)
   open_draft(shared_rooms().layout).run_random_steps(40)
