@@ -1,7 +1,8 @@
 import json
 import test_tabs { BrowserTab, css }
+import ./helpers/drags { picture }
 import ./helpers/layouts { two_rooms, wall_at }
-import ./helpers/page { open_draft, saved_draft }
+import ./helpers/page { open_draft, open_workshop, readout, saved_draft }
 import ./rules/layout { Layout, Obstacle }
 
 with test_tabs
@@ -43,9 +44,9 @@ fn play(tab: BrowserTab, edit cast: Cast, move: Move, fresh: Int) {
   (before, place) = (saved_draft(tab), selected_index(tab))
   var names = copy cast.names
   match move {
-    :nudge => tab.press_in(css(".blueprint"), "down")
+    :nudge => tab.press_in(picture, "down")
     :remove => {
-      tab.press_in(css(".blueprint"), "delete")
+      tab.press_in(picture, "delete")
       gone = names[place]
       if place >= 2 { names.retain(name => name != gone) }
     }
@@ -111,6 +112,23 @@ test "another tab's edit drops the selection even if the workshop is closed, or 
   theirs = Layout { ..two_rooms(), obstacles: each(List<Obstacle>(), [wall_at(5, 5, 6, 6)].list()) }
   tab.store(:local, "draft", json.encode(Design { title: "", layout: theirs }))
   if is_hidden { tab.show() } else { tab.click("Workshop") }
-  tab.press_in(css(".blueprint"), "delete")
+  tab.press_in(picture, "delete")
   expect selected_index(tab) == -1 and saved_draft(tab).layout == theirs
+}
+
+test "Undo keeps the selection past a move and a title, and drops it with the piece" {
+  tab = open_workshop()
+  tab.click("Add wall")
+  tab.type("Title", "Mine")
+  tab.press_in(picture, "right")
+  expect readout(tab) == "Wall 1: (31, 8) to (41, 10)"
+  for title_left in ["Mine", ""] {
+    tab.click("Undo")
+    expect readout(tab) == "Wall 1: (30, 8) to (40, 10)" and tab.value("Title") == title_left
+  }
+
+  tab.click("Undo")
+  expect saved_draft(tab).layout.obstacles.is_empty() and selected_index(tab) == -1
+  tab.click("Redo")
+  expect saved_draft(tab).layout.obstacles == [wall_at(30, 8, 40, 10)] and selected_index(tab) == -1
 }

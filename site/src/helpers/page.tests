@@ -12,8 +12,8 @@ pub FakeSpeaker is Speaker {
 }
 
 // Fewer frames make a test quicker, and the flight is the same. Sound would need Chromium.
-pub fn open_game() -> BrowserTab {
-  tab = open_tab("/")
+pub fn open_game(address: Str = "/") -> BrowserTab {
+  tab = open_tab(address)
   tab.set_frame_rate(20)
   if tab.is_visible("Mute") { tab.click("Mute") }
   tab
@@ -38,6 +38,11 @@ pub fn open_workshop() -> BrowserTab {
   tab = open_game()
   tab.click("Workshop")
   tab
+}
+
+// Plays the workshop's copy of the garage that's open.
+pub fn play_a_copy(tab: BrowserTab) {
+  for button in ["Workshop", "Copy the open garage", "Play"] { tab.click(button) }
 }
 
 pub fn open_draft(layout: Layout, title: Str = "") -> BrowserTab {
@@ -132,10 +137,15 @@ pub fn let_the_valet_park(tab: BrowserTab) {
   expect tab.is_visible("Next garage")
 }
 
-// Has the valet take these gates, and takes the ship back half a second later.
-pub fn ride_through(tab: BrowserTab, letters: Str) {
+// Calls the valet, and waits until the ticket lists these gates.
+pub fn watch_the_valet_take(tab: BrowserTab, letters: Str) {
   tab.press("v")
   expect becomes_true(90s, () => gates_taken(tab) == letters)
+}
+
+// Has the valet take these gates, and takes the ship back half a second later.
+pub fn ride_through(tab: BrowserTab, letters: Str) {
+  watch_the_valet_take(tab, letters)
   wait(500ms)
   hold(tab, "space", 100ms)
 }

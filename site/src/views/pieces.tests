@@ -1,4 +1,5 @@
 import test_tabs { BrowserTab, css, role }
+import ../helpers/drags { drag, picture }
 import ../helpers/layouts { two_rooms, wall_at }
 import ../helpers/page {
   add_wall, enter, move_piece, open_draft, open_game, open_workshop, readout, saved_draft,
@@ -6,6 +7,8 @@ import ../helpers/page {
 import ../rules/layout { Layout }
 
 with test_tabs
+
+const off_the_floor = "That wouldn't be on the floor, which runs from (2, 2) to (78, 48)."
 
 test "Two Rooms can be laid out in the fields, and each twin follows its first mouth" {
   tab = open_workshop()
@@ -77,7 +80,7 @@ test "Two Rooms can be laid out by the keyboard alone" {
   tab.press("enter")
   tab_to(tab, "Change")
   repeat(tab, "down", 4)
-  back_to(tab, css(".blueprint"))
+  back_to(tab, picture)
   nudge(tab, -40, 4)
   tab.press("space")
   nudge(tab, -36, -6)
@@ -92,8 +95,7 @@ test "a number that's off the floor is refused, and its field goes back" {
   expect tab.value("Across") == "60" and saved_draft(tab).layout == two_rooms()
   expect tab.has_text(role(:alert), "(2, 2) to (78, 48).")
   enter(tab, "Down", 49)
-  expect tab.texts(role(:alert))
-    == ["That wouldn't be on the floor, which runs from (2, 2) to (78, 48)."]
+  expect tab.texts(role(:alert)) == [off_the_floor]
   enter(tab, "Down", 48)
   expect not tab.is_visible(role(:alert)) and readout(tab) == "Bay: (60, 48)"
 }
@@ -107,6 +109,36 @@ test "a row of cars is moved and lengthened by whole cars" {
   tab.type("Cars", "9")
   enter(tab, "Down", 46)
   expect readout(tab) == "Cars 1: (30, 46) to (75, 48)"
+}
+
+test "a row of cars stops at the floor's edge, and keeps at least one car" {
+  tab = open_workshop()
+  tab.click("Add cars")
+  expect readout(tab) == "Cars 1: (30, 8) to (40, 10)"
+  enter(tab, "Across", 69)
+  expect tab.texts(role(:alert)) == [off_the_floor]
+  enter(tab, "Across", 68)
+  expect readout(tab) == "Cars 1: (68, 8) to (78, 10)" and not tab.is_visible(role(:alert))
+  expect tab.texts(css(".fields option")) == ["1", "2"]
+  tab.press_in(picture, "shift+right")
+  expect readout(tab) == "Cars 1: (68, 8) to (78, 10)"
+  for key in ["shift+left", "shift+left", "shift+down"] {
+    tab.press_in(picture, key)
+    expect readout(tab) == "Cars 1: (68, 8) to (73, 10)"
+  }
+}
+
+test "a wall that's drawn past the floor's edge stops there, and can't be typed past it" {
+  set_time_limit(120s)
+  tab = open_workshop()
+  drag(tab, :mouse, (70, 40), (79.5, 49.5))
+  expect readout(tab) == "Wall 1: (70, 40) to (78, 48)"
+  (field, number) = each(("Bottom", 49), ("Left", 78))
+  enter(tab, field, number)
+  expect tab.texts(role(:alert)) == [off_the_floor]
+  expect saved_draft(tab).layout.obstacles == [wall_at(70, 40, 78, 48)]
+  tab.type("Selected piece", "Bay")
+  expect not tab.is_visible(role(:alert))
 }
 
 test "a gate's facing and width, and the ship's size, can be changed" {
@@ -134,7 +166,7 @@ test "a wall or a gate is removed, but not the entrance or the bay, and Undo bri
 
   tab.type("Selected piece", each("Entrance", "Bay"))
   expect not tab.is_visible("Remove")
-  tab.press_in(css(".blueprint"), "delete")
+  tab.press_in(picture, "delete")
   expect tab.texts(role(:alert)) == ["The entrance and the bay can be moved, but not removed."]
   repeat(tab, "ctrl+z", 2)
   expect saved_draft(tab).layout == two_rooms()

@@ -20,7 +20,7 @@ fn marked(tab: BrowserTab) -> List<Text> {
   })
 }
 
-fn watch_the_valet(tab: BrowserTab) {
+fn play_by_valet(tab: BrowserTab) {
   tab.click("Play")
   tab.set_frame_rate(10)
   let_the_valet_park(tab)
@@ -37,7 +37,7 @@ test "Two Rooms offers three shapes, and the valet parks the last by A, B backwa
     == "translate(600 250) rotate(0) scale(-2 2)"
 
   tab.click("small, as built, dome up, par 3")
-  watch_the_valet(tab)
+  play_by_valet(tab)
   expect tab.texts(css(".log b, .log .what")) == ["A", "mirror", "B", "shrink", "A", "mirror"]
   expect tab.texts(css("h2, .tally")) == ["Untitled garage", "3, par 3"]
 }
@@ -57,7 +57,7 @@ test "a gap of 5 m lets a medium ship through, and narrowing it keeps the chosen
     "large mirrored par 2",
   ]
   tab.click("large, mirrored, dome up, par 2")
-  watch_the_valet(tab)
+  play_by_valet(tab)
   expect tally(tab) == "2, par 2"
 
   tab.click("Workshop")
