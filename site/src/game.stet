@@ -4,6 +4,7 @@ import ./address
 import ./notices
 import ./pause
 import ./pilot { Control }
+import ./remarks { Attendant, Scene }
 import ./rules/inspection { Approved }
 import ./rules/level { Hint }
 import ./rules/levels
@@ -14,7 +15,6 @@ import ./rules/survey { HomeStretch }
 import ./rules/thrusters { Controls, ticks_per_second }
 import ./rules/ticket { Stamp, has_earned }
 import ./rules/valet { Valet }
-import ./rules/visit { Tow }
 import ./sounds
 import ./speaker { Speaker }
 
@@ -40,15 +40,12 @@ pub live number = if @choice is :numbered(it) { some(it) } else { none }
 // What the page's address has after its `#`.
 pub live fragment = if @choice is :home_made(approved) { approved.fragment } else { "" }
 
-// Why a link didn't open.
-pub var link_trouble: Text? = none
-
 pub live level = match @choice {
   :numbered(it) => levels.numbered(it)
   :home_made(approved) => approved.level
 }
 
-pub live home_stretch = HomeStretch(@level.garage, @level.bay)
+live home_stretch = HomeStretch(@level.garage, @level.bay)
 
 pub var visit = @level.begin()
 
@@ -58,20 +55,29 @@ pub var hint: Hint? = none
 var valet: Valet? = none
 pub var had_valet = false
 
-// What came of asking for a tow, until the attendant has something newer to say.
-pub var tow: Tow? = none
-
-pub live is_valet_flying = @valet is not none
 pub live stamps = Stamp.all.filter(stamp => not @had_valet and has_earned(@visit, stamp))
+
+var attendant = Attendant()
+
+pub live remark = @attendant.remark(Scene {
+  visit: @visit,
+  home_stretch: @home_stretch,
+  memo: @level.memo,
+  hint: @hint,
+  is_valet_flying: @valet is not none,
+  had_valet: @had_valet,
+})
+
+fn tell_attendant(event: remarks.Event) { @attendant.notice(event, @visit) }
 
 pub fn open(number: Int) { switch_to(:numbered(number)) }
 pub fn open_home_made(approved: Approved) { switch_to(:home_made(approved)) }
 
 fn switch_to(take chosen: Choice) {
   @choice = chosen
-  @link_trouble = none
   address.show(@fragment)
   restart()
+  tell_attendant(:new_garage)
 }
 
 // Opens what an address has after its `#`. If that's no garage, the first unparked one opens.
@@ -90,7 +96,7 @@ pub fn open_link(fragment: Str) {
 
 fn open_usual(trouble: Text?) {
   open(@progress.first_unparked(0))
-  @link_trouble = trouble
+  if trouble is some(sentence) { tell_attendant(:bad_link(sentence)) }
 }
 
 pub fn open_next() {
@@ -100,20 +106,21 @@ pub fn open_next() {
 pub fn restart() {
   @visit = @level.begin()
   @hint = none
-  @tow = none
   @valet = none
   @had_valet = false
+  tell_attendant(:restart)
 }
 
 pub fn ask_for_hint() {
   if @visit.is_parked() { return }
   @hint = @level.hint(@visit.flight)
-  @tow = none
+  tell_attendant(:hint)
 }
 
 pub fn ask_for_tow() {
-  @tow = @visit.tow()
-  if @tow is some(:took_back(_)) {
+  outcome = @visit.tow()
+  tell_attendant(:tow(outcome))
+  if outcome is :took_back(_) {
     @hint = none
     @valet = none
   }
@@ -142,22 +149,15 @@ fn tick() {
   @controls = if edit @valet is some(driver) { driver.steer(@visit.flight) } else { pilot.controls }
   gates_before = @visit.flight.gates_taken.size
   scrapes_before = @visit.flight.scrapes
-  docking_before = if @tow is none { none } else { some(docking()) }
   @visit.tick(@controls)
-  if docking_before is some(before) and before != docking() { @tow = none }
+  tell_attendant(:tick)
   if @visit.flight.gates_taken.get(gates_before) is some(gate) {
     @hint = none
-    @tow = none
     sounds.gate(gate.change)
   }
 
   if @visit.flight.scrapes > scrapes_before { sounds.scrape() }
   if @visit.is_parked() { finish() }
-}
-
-// Whether the ship is over its bay, in it, and parked. The attendant remarks on each.
-fn docking() -> (Bool, Bool, Bool) {
-  (@visit.is_over_bay(), @visit.bay.holds(@visit.flight.ship), @visit.is_parked())
 }
 
 fn finish() {

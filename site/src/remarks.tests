@@ -12,13 +12,18 @@ import ./rules/pose { Bulk }
 import ./rules/ship { Ship }
 import ./rules/thrusters { Controls }
 
-fn said_of(visit: Visit) -> Text? { on(visit, HomeStretch(visit.flight.garage, visit.bay)) }
+const greeting = "Good evening."
+
+fn said_of(visit: Visit, attendant: Attendant = Attendant()) -> Text {
+  home_stretch = HomeStretch(visit.flight.garage, visit.bay)
+  attendant.remark(Scene { visit, home_stretch, memo: greeting })
+}
 
 // The second garage's bay is small, mirrored and upright.
 fn over_the_bay(pose: Pose) -> Text {
   level = day_shift[1]
   flight = Flight(level.garage, Ship.resting(pose, level.bay.center))
-  said_of(Visit(flight, level.bay)) else ""
+  said_of(Visit(flight, level.bay))
 }
 
 test "the attendant names what's wrong with a ship that's over the bay" {
@@ -34,7 +39,7 @@ test "a ship that's sinking into a gate in the floor isn't over the bay in the r
   level = night_shift.level(143)
   ship = Ship.resting(Pose { bulk: :large, roof: :right }, Point { x: 20, y: 23 })
   expect level.garage.doorway(ship) is not none and level.bay.center == Point { x: 20, y: 36 }
-  expect said_of(Visit(Flight(level.garage, ship), level.bay)) == none
+  expect said_of(Visit(Flight(level.garage, ship), level.bay)) == greeting
 }
 
 test "the third garage's mirror comes after a turn, so it's up and down that are swapped" {
@@ -52,6 +57,32 @@ test "whenever the attendant says that two keys have swapped, they have" {
   }
 
   if said.contains("↑ and ↓") { expect after.redirect(:up) == before.redirect(:down) }
+}
+
+fn news(visit: Visit) -> (Int, Bool, Bool, Bool) {
+  ship = visit.flight.ship
+  (visit.flight.gates_taken.size, visit.is_over_bay(), visit.bay.holds(ship), visit.is_parked())
+}
+
+// The attendant is told of a tow that wasn't made, so that the valet can fly on.
+test "a remark on a tow lasts until a gate, or until the ship reaches its bay, is in it or parks" {
+  var ride = Ride(day_shift[each(0..day_shift.size)]), attendant = Attendant()
+  while not ride.visit.is_parked() {
+    if attendant.tow is none { attendant.notice(:tow(:no_gate), ride.visit) }
+    before = news(ride.visit)
+    ride.tick()
+    attendant.notice(:tick, ride.visit)
+    expect (attendant.tow is none) == (news(ride.visit) != before)
+  }
+}
+
+test "a remark on a tow gives way to a hint or a restart" {
+  visit = after_gates(day_shift[0], 1)
+  var attendant = Attendant()
+  attendant.notice(:tow(:no_gate), visit)
+  expect said_of(visit, attendant: attendant).starts_with("No tow.")
+  attendant.notice(each(Event.hint, Event.restart), visit)
+  expect said_of(visit, attendant: attendant).starts_with("Mirrored")
 }
 
 // Goes the valet's way. Wherever a gate leaves the ship in the bay's shape, a copy of the visit
@@ -74,7 +105,7 @@ fn expect_true_directions(level: Level, seed: Int) {
 
 fn expect_true_remark(level: Level, map: Atlas, visit: Visit) {
   ship = visit.flight.ship
-  said = said_of(visit) else ""
+  said = said_of(visit)
   if ship.pose != level.bay.pose or visit.is_over_bay() {
     expect not said.contains("very shape")
     return

@@ -1,33 +1,15 @@
 // The attendant's desk, under the garage.
 import ../game
-import ../remarks
 
 pub view Desk(children: view()) {
   <div class="desk">
-    <Attendant/>
-    <p class="remark" role="status">{remark()}</p>
+    <Portrait/>
+    <p class="remark" role="status">{game.remark}</p>
     children()
   </div>
 }
 
-fn remark() -> Text {
-  if game.tow is some(tow) { return remarks.on_tow(tow) }
-  if game.hint is some(hint) and not game.visit.bay.holds(game.visit.flight.ship) {
-    return remarks.on_hint(hint)
-  }
-
-  if game.is_valet_flying {
-    return "Watch closely. Touch any control, and it's yours again."
-  }
-
-  if game.had_valet and game.visit.is_parked() {
-    return "That's how it's done. No stamps with the valet, though. Restart, and try it yourself."
-  }
-
-  remarks.on(game.visit, game.home_stretch) else game.link_trouble else game.level.memo
-}
-
-view Attendant() {
+view Portrait() {
   <svg class="attendant" viewBox="0 0 60 60" role="img" aria-label="The attendant">
     <rect fill="#2b3152" width="60" height="60"/>
     <path fill="#ff8a3d" d="M 8 60 Q 10 47 30 47 Q 50 47 52 60 Z"/>
