@@ -10,14 +10,14 @@ import ./rules/title
 live saved = storage.slot("draft", layout.empty, on.outside_change: follow_other_tab())
 pub live design = @saved.value
 
-// This goes up whenever the draft changes, even back to what it was.
-pub var edition = 0
+// How many times the draft has changed, here or in another tab. Undo is a change like any other.
+pub var change_count = 0
 
-// A piece goes by its position or its letter, which can pass to another. This goes up when pieces
-// come or go, and goes back with Undo. While it's the same, so is each piece.
-var roster = 0
-
+// A piece goes by its position or its letter, which can pass to another. So an edit that adds,
+// removes or replaces pieces begins a new roster, and the selection lasts only within one.
 data Version { design: Design, roster: Int }
+
+var roster = 0
 
 // The layout is by itself, so that typing a title doesn't inspect it again.
 pub live plan = @design.layout
@@ -42,33 +42,31 @@ fn follow_other_tab() {
   @history.clear()
   @is_retitling = false
   @selected = none
-  @edition += 1
-}
-
-fn save(next: Design) {
-  if next != @design { @edition += 1 }
-  @refusal = none
-  @is_retitling = false
-  @saved.set(next)
+  @change_count += 1
 }
 
 fn current() -> Version { Version { design: @design, roster: @roster } }
 
+// Every change that this tab makes to the draft goes through here.
 fn go_to(version: Version) {
+  if version.design != @design { @change_count += 1 }
   if version.roster != @roster { @selected = none }
   @roster = version.roster
-  save(version.design)
+  @refusal = none
+  @is_retitling = false
+  @saved.set(version.design)
 }
 
-fn replace_with(next: Design, has_same_pieces: Bool = true) {
-  if next == @design { return save(next) }
+// Makes a step for Undo, unless nothing changes.
+fn take_step(next: Design, has_same_pieces: Bool = true) {
+  if next == @design { return go_to(current()) }
   @history.record(current())
   go_to(Version { design: next, roster: if has_same_pieces { @roster } else { @roster + 1 } })
 }
 
 pub fn start_from(start: Design) {
   @selected = none
-  replace_with(start, has_same_pieces: false)
+  take_step(start, has_same_pieces: false)
 }
 
 pub fn refuse(sentence: Str) { @refusal = sentence }
@@ -87,7 +85,7 @@ pub fn make(change: Edit) {
   }
 
   after = pieces_of(edited)
-  replace_with(Design { ..@design, layout: edited }, has_same_pieces: after == before)
+  take_step(Design { ..@design, layout: edited }, has_same_pieces: after == before)
   if after.first_where(piece => not before.has(piece)) is some(added) { @selected = added }
 }
 
@@ -98,7 +96,7 @@ pub fn retitle(text: Str) {
   }
 
   next = Design { ..@design, title: text }
-  if @is_retitling { save(next) } else { replace_with(next) }
+  if @is_retitling { go_to(Version { ..current(), design: next }) } else { take_step(next) }
   @is_retitling = true
 }
 
