@@ -5,13 +5,13 @@ import ./notices
 import ./pause
 import ./pilot { Control }
 import ./remarks { Attendant, Scene }
+import ./rules/home_stretch { HomeStretch }
 import ./rules/inspection { Approved }
 import ./rules/level { Hint }
 import ./rules/levels
 import ./rules/link
 import ./rules/logbook { Logbook }
 import ./rules/progress { Progress }
-import ./rules/survey { HomeStretch }
 import ./rules/thrusters { Controls, ticks_per_second }
 import ./rules/ticket { Stamp, has_earned }
 import ./rules/valet { Valet }

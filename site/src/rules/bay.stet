@@ -1,5 +1,6 @@
 // The reserved bay, which is the ship's outline after a sequence of gates, with a margin round it.
 import ./flight { pose_after }
+import ./garage { Garage }
 import ./gate { Gate }
 import ./plane { Point, Rect, meter }
 import ./pose { Pose }
@@ -34,6 +35,18 @@ pub fn Bay.model(self) -> Ship { Ship.resting(@pose, @center) }
 pub fn Bay.slot(self, part: Part) -> Rect { @model().cover(outline(part).widened(margin)) }
 
 pub fn Bay.bounds(self) -> Rect { @model().cover(bumpers.widened(margin)) }
+
+// Where a ship stops in a bay. A wall can be clear of the paint and still reach the bumpers' empty
+// corner, above the hull, and then the ship keeps toward the opposite corner.
+pub fn berth(garage: Garage, pose: Pose, center: Point) -> Ship {
+  centered = Ship.resting(pose, center)
+  aside = margin * 3 / 4
+  if garage.is_open(centered.bounds()) {
+    centered
+  } else {
+    centered.moved(Point { x: -aside, y: aside })
+  }
+}
 
 // The room between the ship and each edge of the bay. It's negative where the ship sticks out.
 pub data Clearance { left: Int, top: Int, right: Int, bottom: Int }

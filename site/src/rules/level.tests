@@ -1,7 +1,7 @@
 import ./atlas { Atlas }
 import ./chart { Stop }
+import ./home_stretch { HomeStretch }
 import ./levels { numbered }
-import ./survey { HomeStretch }
 import ./thrusters { ticks_per_second }
 import ./valet { Valet }
 

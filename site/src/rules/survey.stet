@@ -3,7 +3,7 @@
 // The chart tries only whole meters, and goes through the middle of each mouth, which is enough for
 // the game's own garages. Here a gap may leave a ship 10 cm to spare, or a wall may stand so near a
 // mouth that the ship has to go in at one side of it and come out at the other.
-import ./bay { Bay, margin }
+import ./bay { Bay, berth }
 import ./floor { Floor, Lane, lanes, mark_before, ship_at }
 import ./garage { Garage }
 import ./gate { Gate }
@@ -65,18 +65,6 @@ fn Survey.cross(self, from: Zone, gate: Gate, lane: Lane) -> Crossing? {
   Crossing { gate, entry: lane, exit, to: Zone { pose: beyond.pose, number } }
 }
 
-// Where a ship stops in a bay. A wall can be clear of the paint and still reach the bumpers' empty
-// corner, above the hull, and then the ship keeps toward the opposite corner.
-fn berth(garage: Garage, pose: Pose, center: Point) -> Ship {
-  centered = Ship.resting(pose, center)
-  aside = margin * 3 / 4
-  if garage.is_open(centered.bounds()) {
-    centered
-  } else {
-    centered.moved(Point { x: -aside, y: aside })
-  }
-}
-
 // Every bay that a ship can be asked to park in here, each made from a shortest route.
 pub fn bays(garage: Garage, arrival: Ship, center: Point) -> List<Bay> {
   claim every bay in result {
@@ -136,16 +124,3 @@ pub fn legs_to(garage: Garage, ship: Ship, bay: Bay) -> List<List<Point>>? {
 fn Survey.leg(self, pose: Pose, from: Point, to: Point) -> List<Point> {
   @floor_for(pose).corners(from, to).map(mark => ship_at(mark, pose).at)
 }
-
-// Everywhere that a ship of the bay's shape can fly to it from, without a gate. Once it's made,
-// it's quick enough to ask on every frame, which a search for a route isn't.
-pub type HomeStretch { floor: Floor, zone: Int }
-
-pub fn HomeStretch.new(garage: Garage, bay: Bay) -> HomeStretch {
-  floor = Floor(garage, bay.pose)
-  zone = floor.zone_of(berth(garage, bay.pose, bay.center)) else panic("a ship fits its bay")
-  HomeStretch { floor, zone }
-}
-
-// The ship has to have the bay's shape.
-pub fn HomeStretch.has(self, ship: Ship) -> Bool { @floor.zone_of(ship) == some(@zone) }
