@@ -5,9 +5,9 @@ import ./notices
 import ./pause
 import ./pilot { Control }
 import ./remarks { Attendant, Scene }
+import ./rules/hint { Hint }
 import ./rules/home_stretch { HomeStretch }
 import ./rules/inspection { Approved }
-import ./rules/level { Hint }
 import ./rules/levels
 import ./rules/link
 import ./rules/logbook { Logbook }

@@ -1,7 +1,7 @@
 // What the attendant says, and when. `Attendant.remark` has the order of precedence, and
 // `Attendant.notice` has how long a remark on a link or a tow lasts.
+import ./rules/hint { Hint }
 import ./rules/home_stretch { HomeStretch }
-import ./rules/level { Hint }
 import ./rules/pose { Change, Pose }
 import ./rules/ticket
 import ./rules/visit { Tow, Visit }

@@ -1,9 +1,14 @@
-// Finds the ways through a garage, by searching every pose at every whole meter.
+// Finds the ways through one of the game's own garages, by searching every pose at every whole
+// meter. The nights are made from its answers, so those can't change.
+import ./bay { Bay }
+import ./flight { Flight }
 import ./garage { Garage }
 import ./gate { Gate, Mouth }
+import ./hint { Hint, first_move }
 import ./plane { Direction, Point, Rect, meter }
 import ./pose { Pose }
 import ./ship { Ship }
+import ./valet { Legs }
 
 // `at` is in meters.
 pub data Spot { pose: Pose, at: Point }
@@ -42,8 +47,77 @@ pub fn plans(garage: Garage, start: Spot, goal: Point) -> List<Plan> {
   found
 }
 
-pub fn plan_to(garage: Garage, start: Spot, goal: Spot) -> Plan? {
+fn plan_to(garage: Garage, start: Spot, goal: Spot) -> Plan? {
   plans(garage, start, goal.at).first_where(plan => plan.pose == goal.pose)
+}
+
+fn plan_to_bay(garage: Garage, start: Spot, bay: Bay) -> Plan? {
+  plan_to(garage, start, Spot { pose: bay.pose, at: bay.center })
+}
+
+pub fn hint(flight: Flight, bay: Bay) -> Hint {
+  latest = flight.gates_taken.last() else return first_move(bay.route)
+  hint_after(flight.garage, bay, latest, flight.ship.pose)
+}
+
+// In the game's own garages nothing else about a flight matters, so a test can try every case.
+fn hint_after(garage: Garage, bay: Bay, latest: Gate, pose: Pose) -> Hint {
+  // Between gates, a ship can always fly back to where it came out.
+  plan = plan_to_bay(garage, Spot.in_front_of(latest.exit, pose), bay)
+    else return :take_gate(latest.reversed())
+  first_move(plan.route())
+}
+
+// A shortest way to the bay, for the valet. `entrance` is in meters.
+pub fn legs_to(garage: Garage, entrance: Point, bay: Bay) -> Legs? {
+  plan_to_bay(garage, Spot { pose: bay.arrival, at: entrance }, bay)?.legs(garage)
+}
+
+fn Plan.legs(self, garage: Garage) -> Legs {
+  var legs: Legs = []
+  var leg = List<Spot>()
+  for stop in @stops {
+    if stop.gate is some(gate) {
+      // Aiming well inside the wall carries the ship through.
+      inside = gate.entry.at.minus(gate.entry.facing.by(4))
+      legs.push(in_steps(corners(garage, leg) + [inside], leg[0].pose))
+      leg.clear()
+    }
+
+    leg.push(stop.spot)
+  }
+
+  legs.push(in_steps(corners(garage, leg), @pose))
+  legs
+}
+
+fn in_steps(meters: [Point], pose: Pose) -> List<Point> {
+  meters.map(at => at.times(pose.bulk.steps_per_meter))
+}
+
+// Thins out a path, to points that have nothing but open air in the rectangle between them.
+fn corners(garage: Garage, path: [Spot]) -> List<Point> {
+  var kept = [path[0].at].list()
+  var swept = path[0].bounds()
+  for index in 1..path.size {
+    swept = enclosing(swept, path[index].bounds())
+    if not garage.is_open(swept) {
+      kept.push(path[index - 1].at)
+      swept = enclosing(path[index - 1].bounds(), path[index].bounds())
+    }
+  }
+
+  kept.push(path[path.size - 1].at)
+  kept
+}
+
+fn enclosing(a: Rect, b: Rect) -> Rect {
+  Rect {
+    left: min(a.left, b.left),
+    top: min(a.top, b.top),
+    right: max(a.right, b.right),
+    bottom: max(a.bottom, b.bottom),
+  }
 }
 
 // `previous` is a position in the search's trails.

@@ -75,7 +75,7 @@ pub fn approve(design: Design) -> Approved {
     garage: Garage(layout.blocks(), layout.gates()),
     entrance: layout.entrance,
     bay,
-    is_home_made: true,
+    guide: :survey,
   }
 
   if not passes_test_flight(level) { fail Fault.valet_failed }

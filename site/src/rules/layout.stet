@@ -3,7 +3,7 @@ import json { Json }
 import ./garage { Block, Garage, Material, car_height, car_length, in_meters }
 import ./gate { Gate, Letter, Mouth }
 import ./level { Level }
-import ./plane { Point, Rect, meter }
+import ./plane { Point, meter }
 import ./pose { Bulk, Change, Pose }
 import ./ship { Ship }
 

@@ -1,6 +1,6 @@
 // The eight garages of the day shift. All lengths are in meters.
 import ./bay { Bay }
-import ./garage { Block, Garage, cars, wall }
+import ./garage { Garage, cars, wall }
 import ./gate { Gate, Mouth }
 import ./level { Level }
 import ./night_shift
@@ -58,6 +58,7 @@ fn visitor_parking() -> Level {
     garage: Garage(blocks, [a, b]),
     entrance: at(24, 12),
     bay: bay_after([a, b], at(14, 37)),
+    guide: :chart,
   }
 }
 
@@ -80,6 +81,7 @@ fn compacts_only() -> Level {
     garage: Garage(blocks, [a, b]),
     entrance: at(22, 26),
     bay: bay_after([a, b], at(55, 40)),
+    guide: :chart,
   }
 }
 
@@ -103,6 +105,7 @@ fn parallel_parking() -> Level {
     garage: Garage(blocks, [a, b, c]),
     entrance: at(12, 12),
     bay: bay_after([a, b, c], at(63, 14)),
+    guide: :chart,
   }
 }
 
@@ -125,6 +128,7 @@ fn order_of_business() -> Level {
     garage: Garage(blocks, [a, b, c]),
     entrance: at(12, 11),
     bay: bay_after([b, a.reversed(), c], at(35, 19)),
+    guide: :chart,
   }
 }
 
@@ -149,6 +153,7 @@ fn return_ticket() -> Level {
     garage: Garage(blocks, [a, b]),
     entrance: at(22, 14),
     bay: bay_after([a, b.reversed(), a.reversed(), a.reversed()], at(15, 37)),
+    guide: :chart,
   }
 }
 
@@ -174,6 +179,7 @@ fn two_wrongs() -> Level {
     garage: Garage(blocks, [a, b, c, d]),
     entrance: at(10, 10),
     bay: bay_after([a, b.reversed(), c, d], at(14, 39)),
+    guide: :chart,
   }
 }
 
@@ -196,6 +202,7 @@ fn low_clearance() -> Level {
     garage: Garage(blocks, [a, b, c, d]),
     entrance: at(14, 9),
     bay: bay_after([a, b, c, d], at(68, 41), arrival: Pose { bulk: :large }),
+    guide: :chart,
   }
 }
 
@@ -221,5 +228,6 @@ fn the_long_way_round() -> Level {
     garage: Garage(blocks, [a, b, c, d, e]),
     entrance: at(14, 9),
     bay: bay_after([a, b, c, d, e], at(70, 40)),
+    guide: :chart,
   }
 }

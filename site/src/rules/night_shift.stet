@@ -59,7 +59,8 @@ fn attempt(edit rng: Rng, night: Int) -> Level? {
   plans = chart.plans(garage, Spot { pose: Pose {}, at: entrance }, bay_at)
   plan = try plans.last_where(is_a_good_puzzle)
   bay = try Bay.along(Pose {}, plan.route(), bay_at)
-  Level { title: title(night), memo: memos[night % memos.size], garage, entrance, bay }
+  memo = memos[night % memos.size]
+  Level { title: title(night), memo, garage, entrance, bay, guide: :chart }
 }
 
 fn is_a_good_puzzle(plan: Plan) -> Bool {

@@ -4,13 +4,16 @@
 // the game's own garages. Here a gap may leave a ship 10 cm to spare, or a wall may stand so near a
 // mouth that the ship has to go in at one side of it and come out at the other.
 import ./bay { Bay, berth }
+import ./flight { Flight }
 import ./floor { Floor, Lane, lanes, mark_before, ship_at }
 import ./garage { Garage }
 import ./gate { Gate }
+import ./hint { Hint, first_move }
 import ./plane { Point }
 import ./pose { Pose, footprints }
 import ./room { is_all_air }
 import ./ship { Part, Ship }
+import ./valet { Legs }
 
 // `floors` has one for each footprint.
 type Survey { gates: List<Gate>, floors: List<Floor> }
@@ -97,17 +100,22 @@ fn Survey.route_between(self, from: Ship, to: Ship) -> List<Crossing>? {
 }
 
 // The gates on a shortest way to the bay, from anywhere that a ship can be.
-pub fn route_to(garage: Garage, ship: Ship, bay: Bay) -> List<Gate>? {
+fn route_to(garage: Garage, ship: Ship, bay: Bay) -> List<Gate>? {
   route = try Survey(garage).route_between(ship, berth(garage, bay.pose, bay.center))
   route.map(it => it.gate)
 }
 
-// The points to fly through on that way, in the ship's steps. There's a leg for each gate, which
-// ends inside it, and then one to the bay.
-pub fn legs_to(garage: Garage, ship: Ship, bay: Bay) -> List<List<Point>>? {
+// A wall can stand so near a mouth that it matters which side of it the ship came out on.
+pub fn hint(flight: Flight, bay: Bay) -> Hint {
+  first_move(route_to(flight.garage, flight.ship, bay) else panic("every move can be undone"))
+}
+
+// A shortest way to the bay, for the valet. `entrance` is in meters.
+pub fn legs_to(garage: Garage, entrance: Point, bay: Bay) -> Legs? {
   survey = Survey(garage)
+  ship = Ship.resting(bay.arrival, entrance)
   goal = berth(garage, bay.pose, bay.center)
-  var legs = List<List<Point>>()
+  var legs: Legs = []
   var pose = ship.pose, here = try survey.floor_for(ship.pose).mark_by(ship)
   for crossing in try survey.route_between(ship, goal) {
     approach = survey.floor_for(pose).way_out(crossing.entry)

@@ -1,6 +1,7 @@
 import ../helpers/rides { expect_valet_parks }
 import ./bay { Bay }
-import ./garage { wall }
+import ./chart { Spot }
+import ./garage { Garage, wall }
 import ./gate { Gate, Mouth }
 import ./level { Level }
 import ./pose { Pose }
@@ -19,11 +20,13 @@ fn duct_level(duct_height: Int) -> Level {
     garage: Garage([wall(38, 2, 44, 10), wall(38, 10 + duct_height, 44, 48)], [gate]),
     entrance: Point { x: 10, y: 25 },
     bay: Bay.along(Pose {}, [gate], Point { x: 60, y: 40 }) else panic("the gate is open"),
+    guide: :chart,
   }
 }
 
 fn sizes_that_reach_the_bay(level: Level) -> List<Text> {
-  chart.plans(level.garage, level.start(), level.bay.center).map(plan => plan.pose.bulk.name)
+  start = Spot { pose: level.bay.arrival, at: level.entrance }
+  chart.plans(level.garage, start, level.bay.center).map(plan => plan.pose.bulk.name)
 }
 
 test "the search finds each size that fits a corridor, by the fewest gates first" {

@@ -1,5 +1,5 @@
 // The parts of a garage that never move: its concrete, its lamps and everyone else's cars.
-import ../rules/garage { Block, Garage, car_length, height, in_meters, width }
+import ../rules/garage { Garage, car_length, height, in_meters, width }
 import ../rules/plane { Point, Rect, meter }
 import ./drawing { Box, units, units_per_meter }
 

@@ -1,9 +1,10 @@
 import ./atlas { Atlas }
-import ./chart { Stop }
 import ./home_stretch { HomeStretch }
+import ./level { Level }
 import ./levels { numbered }
 import ./thrusters { ticks_per_second }
 import ./valet { Valet }
+import ./visit { Visit }
 
 test "by day and on the first two hundred nights, every hint is on a shortest way" {
   set_time_limit(120s)
@@ -31,7 +32,7 @@ fn expect_shortest_hints(level: Level) {
   var hints = [(start, level.hint(level.begin().flight))].list()
   home_stretch = HomeStretch(level.garage, level.bay)
   for link in map.links.filter(it => reached.has(it.from)) {
-    hints.push((link.to, level.hint_after(link.gate, link.to.pose)))
+    hints.push((link.to, hint_after(level.garage, level.bay, link.gate, link.to.pose)))
 
     // The attendant's remark doesn't come from the chart, and has to agree with it.
     if link.to.pose == level.bay.pose {
@@ -75,7 +76,7 @@ test "after any wrong turns, following the hints parks by the fewest gates" (
 // Has the valet make one move with the real thrusters, and take no other gate on the way.
 fn follow(level: Level, edit visit: Visit, move: Hint) {
   before = copy visit.flight.gates_taken
-  var driver = Valet(level.garage, plan_for(level, visit.flight, move))
+  var driver = Valet(plan_for(level, visit.flight, move).legs(level.garage), :brisk)
   for _ in 0..60 * ticks_per_second {
     if visit.is_parked() or visit.flight.gates_taken.size > before.size { break }
 
@@ -88,10 +89,13 @@ fn follow(level: Level, edit visit: Visit, move: Hint) {
 
 fn plan_for(level: Level, flight: Flight, move: Hint) -> Plan {
   pose = flight.ship.pose
-  start =
-    flight.gates_taken.last().map(gate => Spot.in_front_of(gate.exit, pose)) else level.start()
-  :take_gate(gate) = move else return level.plan_from(start) else panic("there's no way to the bay")
-  var plan = chart.plan_to(level.garage, start, Spot.in_front_of(gate.entry, pose))
+  start = flight.gates_taken.last().map(gate => Spot.in_front_of(gate.exit, pose))
+    else Spot { pose, at: level.entrance }
+  :take_gate(gate) = move else {
+    return plan_to_bay(level.garage, start, level.bay) else panic("there's no way to the bay")
+  }
+
+  var plan = plan_to(level.garage, start, Spot.in_front_of(gate.entry, pose))
     else panic("there's no way to the gate")
   changed = pose.after(gate.change) else panic("the gate is shut")
   plan.stops.push(Stop { spot: Spot.in_front_of(gate.exit, changed), gate })
