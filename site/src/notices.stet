@@ -1,6 +1,7 @@
 // What the workshop calls things, and what it says about them.
 import ./rules/editing { Piece, Refusal, mouth_of, place_of }
 import ./rules/fault { Fault }
+import ./rules/garage { floor_bottom, floor_left, floor_right, floor_top }
 import ./rules/layout { Layout, most_obstacles }
 import ./rules/plane { Point }
 import ./rules/pose { Pose }
@@ -26,13 +27,16 @@ pub fn whereabouts(plan: Layout, piece: Piece) -> Text {
   "{start} to {coordinates(Point { x: plan.obstacles[index].right, y: plan.obstacles[index].bottom })}"
 }
 
+const whole_floor = "from ({floor_left}, {floor_top}) to ({floor_right}, {floor_bottom})"
+
+pub const not_a_place = "Places are in whole meters, {whole_floor}."
 pub const long_title = "A title can have up to {most_characters} characters."
 
 pub fn on_refusal(refusal: Refusal) -> Text {
   match refusal {
     :too_many_obstacles => "A garage can have up to {most_obstacles} walls and rows of cars."
     :too_many_gates => "A garage can have up to five gates."
-    :off_the_floor => "That wouldn't be on the floor, which runs from (2, 2) to (78, 48)."
+    :off_the_floor => "That wouldn't be on the floor, which runs {whole_floor}."
     :permanent => "The entrance and the bay can be moved, but not removed."
     :bad_width => "Both of a gate's mouths have to be an even width, from 4 to 16 m."
   }

@@ -1,6 +1,8 @@
 // The edits that can be made to a layout.
 import ./fault { Fault, apron }
-import ./garage { Material, car_height, car_length }
+import ./garage {
+  Material, car_height, car_length, floor_bottom, floor_left, floor_right, floor_top,
+}
 import ./gate { Gate, Letter }
 import ./layout { Layout, Obstacle, Pair, Place, is_allowed, most_obstacles }
 import ./plane { Direction, Point }
@@ -89,13 +91,19 @@ pub fn Edit.applied_to(self, layout: Layout) -> Layout {
     :nudge(piece, by) => {
       to = place_of(layout, piece).plus(by)
       limit = furthest_place(layout, piece)
-      put(edit edited, piece, Point { x: to.x.clamp(2, limit.x), y: to.y.clamp(2, limit.y) })
+      put(edit edited, piece, Point {
+        x: to.x.clamp(floor_left, limit.x),
+        y: to.y.clamp(floor_top, limit.y),
+      })
     }
     :stretch(index, corner, by) =>
       edited.obstacles[index] = stretched(layout.obstacles[index], corner, by)
     :place(piece, at) => {
       limit = furthest_place(layout, piece)
-      if not (2 <= at.x <= limit.x and 2 <= at.y <= limit.y) { fail Refusal.off_the_floor }
+      if not (floor_left <= at.x <= limit.x and floor_top <= at.y <= limit.y) {
+        fail Refusal.off_the_floor
+      }
+
       put(edit edited, piece, at)
     }
     :set_edge(index, side, at) =>
@@ -122,12 +130,12 @@ pub fn widths_for(change: Change) -> List<Int> {
 }
 
 // A new gate is set in the outer walls, clear of where the others start.
-table Starter | x: Int | y: Int | facing: Direction | twin_y: Int {
-  a           | 78     | 8      | :left             | 18
-  b           | 78     | 32     | :left             | 42
-  c           | 2      | 8      | :right            | 18
-  d           | 2      | 32     | :right            | 42
-  e           | 40     | 48     | :up               | 2
+table Starter | x: Int      | y: Int       | facing: Direction | twin_y: Int {
+  a           | floor_right | 8            | :left             | 18
+  b           | floor_right | 32           | :left             | 42
+  c           | floor_left  | 8            | :right            | 18
+  d           | floor_left  | 32           | :right            | 42
+  e           | 40          | floor_bottom | :up               | floor_top
 }
 
 // It gets the first letter that's free, so removing a gate renames no other.
@@ -157,17 +165,17 @@ pub fn next_obstacle(layout: Layout, material: Material) -> Obstacle {
 // The wall that a drag across the floor draws. It's none if the drag hasn't gone anywhere.
 pub fn wall_between(a: Point, b: Point) -> Obstacle? {
   if a == b { return none }
-  left = min(a.x, b.x).clamp(2, 77)
-  top = min(a.y, b.y).clamp(2, 47)
-  right = max(a.x, b.x).clamp(left + 1, 78)
-  bottom = max(a.y, b.y).clamp(top + 1, 48)
+  left = min(a.x, b.x).clamp(floor_left, floor_right - 1)
+  top = min(a.y, b.y).clamp(floor_top, floor_bottom - 1)
+  right = max(a.x, b.x).clamp(left + 1, floor_right)
+  bottom = max(a.y, b.y).clamp(top + 1, floor_bottom)
   Obstacle { material: :concrete, left, top, right, bottom }
 }
 
 fn furthest_place(layout: Layout, piece: Piece) -> Point {
-  :obstacle(index) = piece else return Point { x: 78, y: 48 }
+  :obstacle(index) = piece else return Point { x: floor_right, y: floor_bottom }
   it = layout.obstacles[index]
-  Point { x: 78 - (it.right - it.left), y: 48 - (it.bottom - it.top) }
+  Point { x: floor_right - (it.right - it.left), y: floor_bottom - (it.bottom - it.top) }
 }
 
 fn put(edit layout: Layout, piece: Piece, at: Place) {
@@ -196,15 +204,15 @@ fn stretched(it: Obstacle, corner: Corner, by: Point) -> Obstacle {
   spare = (it.right - it.left) / unit - 1
   var (left, top, right, bottom) = (it.left, it.top, it.right, it.bottom)
   if corner.is_right {
-    right += unit * across.clamp(-spare, (78 - right) / unit)
+    right += unit * across.clamp(-spare, (floor_right - right) / unit)
   } else {
-    left += unit * across.clamp(-((left - 2) / unit), spare)
+    left += unit * across.clamp(-((left - floor_left) / unit), spare)
   }
 
   if corner.is_bottom {
-    bottom = (bottom + down).clamp(top + 1, 48)
+    bottom = (bottom + down).clamp(top + 1, floor_bottom)
   } else {
-    top = (top + down).clamp(2, bottom - 1)
+    top = (top + down).clamp(floor_top, bottom - 1)
   }
 
   Obstacle { material: it.material, left, top, right, bottom }
@@ -212,14 +220,20 @@ fn stretched(it: Obstacle, corner: Corner, by: Point) -> Obstacle {
 
 // An edge that's put past the opposite one pushes it along, so edges can be typed in any order.
 fn with_edge(it: Obstacle, side: Direction, at: Int) -> Obstacle {
-  if not 2 <= at <= 78 { fail Refusal.off_the_floor }
+  (least, most) = if side.is_sideways() {
+    (floor_left, floor_right)
+  } else {
+    (floor_top, floor_bottom)
+  }
+
+  if not least <= at <= most { fail Refusal.off_the_floor }
   (across, down) = (it.right - it.left, it.bottom - it.top)
   var (left, top, right, bottom) = (it.left, it.top, it.right, it.bottom)
   match side {
-    :left => (left, right) = (at, if at < right { right } else { min(at + across, 78) })
-    :right => (left, right) = (if left < at { left } else { max(at - across, 2) }, at)
-    :up => (top, bottom) = (at, if at < bottom { bottom } else { min(at + down, 48) })
-    :down => (top, bottom) = (if top < at { top } else { max(at - down, 2) }, at)
+    :left => (left, right) = (at, if at < right { right } else { min(at + across, floor_right) })
+    :right => (left, right) = (if left < at { left } else { max(at - across, floor_left) }, at)
+    :up => (top, bottom) = (at, if at < bottom { bottom } else { min(at + down, floor_bottom) })
+    :down => (top, bottom) = (if top < at { top } else { max(at - down, floor_top) }, at)
   }
 
   Obstacle.between(it.material, left, top, right, bottom) else fail Refusal.off_the_floor

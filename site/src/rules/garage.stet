@@ -12,7 +12,14 @@ import ./ship { Ship }
 pub const width = 80
 pub const height = 50
 
-pub const interior = in_meters(2, 2, width - 2, height - 2)
+// The floor is what the outer walls leave. These are its edges in meters, and `interior` is the
+// same in the garage's own lengths.
+pub const floor_left = 2
+pub const floor_top = 2
+pub const floor_right = width - 2
+pub const floor_bottom = height - 2
+
+pub const interior = in_meters(floor_left, floor_top, floor_right, floor_bottom)
 
 pub fn in_meters(left: Int, top: Int, right: Int, bottom: Int) -> Rect {
   Rect { left: left * meter, top: top * meter, right: right * meter, bottom: bottom * meter }

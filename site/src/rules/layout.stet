@@ -1,6 +1,9 @@
 // A garage as its maker lays it out, in whole meters. It needn't be finished, or make sense.
 import json { Json }
-import ./garage { Block, Garage, Material, car_height, car_length, in_meters }
+import ./garage {
+  Block, Garage, Material, car_height, car_length, floor_bottom, floor_left, floor_right, floor_top,
+  in_meters,
+}
 import ./gate { Gate, Letter, Mouth }
 import ./level { Level }
 import ./plane { Point, meter }
@@ -10,15 +13,15 @@ import ./ship { Ship }
 pub const most_obstacles = 40
 
 // A place on the open floor, or on its edge.
-pub type Place = Point where 2 <= it.x <= 78 and 2 <= it.y <= 48
+pub type Place = Point where floor_left <= it.x <= floor_right and floor_top <= it.y <= floor_bottom
 
 // A wall, or a row of cars.
 pub data Obstacle { material: Material, left: Int, top: Int, right: Int, bottom: Int }
   where is_obstacle(material, left, top, right, bottom)
 
 fn is_obstacle(material: Material, left: Int, top: Int, right: Int, bottom: Int) -> Bool {
-  2 <= left < right <= 78
-    and 2 <= top < bottom <= 48
+  floor_left <= left < right <= floor_right
+    and floor_top <= top < bottom <= floor_bottom
     and (material == :concrete or (bottom - top == car_height and (right - left) % car_length == 0))
 }
 

@@ -3,13 +3,11 @@ import icons { Icon }
 import ../draft
 import ../notices { piece_name }
 import ../rules/editing { Edit, Piece, next_obstacle, pair_of, pieces_of, place_of, widths_for }
-import ../rules/garage { car_length }
+import ../rules/garage { car_length, floor_right }
 import ../rules/layout { Obstacle, Pair }
 import ../rules/plane { Direction, Point }
 import ../rules/pose { Bulk, Change }
 import ../words { change_name }
-
-const not_a_place = "Places are in whole meters, from (2, 2) to (78, 48)."
 
 // The arrow keys can then move what's been added.
 fn make_on_picture(change: Edit) {
@@ -89,7 +87,7 @@ view ObstacleFields(index: Int, obstacle: Obstacle) {
         value={(obstacle.right - obstacle.left) / car_length}
         on.change={draft.make(:set_edge(index, :right, obstacle.left + value * car_length))}
       >
-        for count in 1..=(78 - obstacle.left) / car_length {
+        for count in 1..=(floor_right - obstacle.left) / car_length {
           <option value="{count}">"{count}"</option>
         }
       </select>
@@ -146,7 +144,11 @@ view Meters(name: Str, length: Int, on.set: Int) {
       inputmode="numeric"
       value="{length}"
       on.change={
-        if value.to_int() is some(meters) { on.set(meters) } else { draft.refuse(not_a_place) }
+        if value.to_int() is some(meters) {
+          on.set(meters)
+        } else {
+          draft.refuse(notices.not_a_place)
+        }
       }
     />
   </label>

@@ -1,5 +1,5 @@
 // The parts of a garage that never move: its concrete, its lamps and everyone else's cars.
-import ../rules/garage { Garage, car_length, height, in_meters, width }
+import ../rules/garage { Garage, car_length, floor_top, height, in_meters, width }
 import ../rules/plane { Point, Rect, meter }
 import ./drawing { Box, units, units_per_meter }
 
@@ -27,7 +27,7 @@ pub view Backdrop(garage: Garage) {
 fn lamps(garage: Garage) -> List<Point> {
   var found = List<Point>()
   for x in 10..width by 15 {
-    for y in 2..height - 6 {
+    for y in floor_top..height - 6 {
       at = Point { x, y }
       if is_ceiling(garage, at) and not is_by_a_mouth(garage, at) { found.push(at) }
     }
