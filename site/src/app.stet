@@ -16,8 +16,8 @@ import ./views/help { Help }
 import ./views/nights { Nights }
 import ./views/pad { Pad }
 import ./views/picker { Picker }
-import ./views/receipt { Ticket }
 import ./views/stage { Stage }
+import ./views/ticket { Ticket }
 import ./views/workshop { Workshop }
 
 with Speaker = BrowserSpeaker {}

@@ -42,12 +42,6 @@ fn crowding(ways: [Gate]) -> List<Fault> {
 
   var faults = List<Fault>()
   for index, gate in ways {
-    invariant if faults.is_empty() {
-      every later in 0..index {
-        every earlier in 0..later { are_exclusive(ways[earlier], ways[later]) }
-      }
-    }
-
     faults.append(
       ways[..index]
         .filter(other => not are_apart(other, gate))

@@ -1,6 +1,6 @@
 // A garage's walls and gates, and where among them a ship has room.
 import ./gate { Gate }
-import ./plane { Point, Rect, meter }
+import ./plane { Point, Rect }
 import ./pose { Pose, footprints }
 import ./room {
   are_exclusive, has_speck, is_air, is_all_air, is_partway_into, is_wholly_in_air, shows_at,
@@ -19,11 +19,7 @@ pub const floor_top = 2
 pub const floor_right = width - 2
 pub const floor_bottom = height - 2
 
-pub const interior = in_meters(floor_left, floor_top, floor_right, floor_bottom)
-
-pub fn in_meters(left: Int, top: Int, right: Int, bottom: Int) -> Rect {
-  Rect { left: left * meter, top: top * meter, right: right * meter, bottom: bottom * meter }
-}
+pub const interior = Rect.from_meters(floor_left, floor_top, floor_right, floor_bottom)
 
 pub type Material = concrete | parked_cars
 
@@ -31,14 +27,14 @@ pub data Block { material: Material, area: Rect }
   where area.left < area.right and area.top < area.bottom
 
 pub fn wall(left: Int, top: Int, right: Int, bottom: Int) -> Block {
-  Block { material: :concrete, area: in_meters(left, top, right, bottom) }
+  Block { material: :concrete, area: Rect.from_meters(left, top, right, bottom) }
 }
 
 pub const car_length = 5
 pub const car_height = 2
 
 pub fn cars(count: Int, left: Int, floor: Int) -> Block {
-  area = in_meters(left, floor - car_height, left + count * car_length, floor)
+  area = Rect.from_meters(left, floor - car_height, left + count * car_length, floor)
   Block { material: :parked_cars, area }
 }
 

@@ -2,11 +2,10 @@
 import json { Json }
 import ./garage {
   Block, Garage, Material, car_height, car_length, floor_bottom, floor_left, floor_right, floor_top,
-  in_meters,
 }
 import ./gate { Gate, Letter, Mouth }
 import ./level { Level }
-import ./plane { Point, meter }
+import ./plane { Point, Rect, meter }
 import ./pose { Bulk, Change, Pose }
 import ./ship { Ship }
 
@@ -40,7 +39,7 @@ pub fn Obstacle.between(
 }
 
 pub fn Obstacle.block(self) -> Block {
-  Block { material: @material, area: in_meters(@left, @top, @right, @bottom) }
+  Block { material: @material, area: Rect.from_meters(@left, @top, @right, @bottom) }
 }
 
 // Whether a first mouth and its twin would both have an even width, from 4 to 16 m.

@@ -38,21 +38,21 @@ pub fn title(night: Int) -> Text { "Night Shift {night}" }
 
 fn attempt(edit rng: Rng, night: Int) -> Level? {
   [entrance, bay_at] = rng.sample(rooms, 2) else panic("there are four rooms")
-  var places = rooms.flat_map(room => Direction.all.map(facing => place_in(room, facing)))
+  var sites = rooms.flat_map(room => Direction.all.map(facing => site_in(room, facing)))
 
   // A sign on the floor or the ceiling would cover the bay.
-  places.retain(place => place != place_in(bay_at, :up) and place != place_in(bay_at, :down))
-  rng.shuffle(edit places)
+  sites.retain(site => site != site_in(bay_at, :up) and site != site_in(bay_at, :down))
+  rng.shuffle(edit sites)
 
-  var blocks = partitions(edit rng, edit places)
+  var blocks = partitions(edit rng, edit sites)
   var gates = List<Gate>()
   for index, change in changes(edit rng) {
     width = if change == :grow { pick(edit rng, [4, 8]) } else { pick(edit rng, [8, 8, 14]) }
-    gates.push(try fit_gate(edit places, Letter.all[index], change, width))
+    gates.push(try fit_gate(edit sites, Letter.all[index], change, width))
   }
 
   for room in rooms {
-    blocks.append(parked_cars(room, places.has(place_in(room, :up))))
+    blocks.append(parked_cars(room, sites.has(site_in(room, :up))))
   }
 
   garage = Garage(blocks, gates)
@@ -79,35 +79,35 @@ fn changes(edit rng: Rng) -> List<Change> {
 }
 
 // The middle of one side of a room, where a mouth or a gap can go.
-data Place { at: Point, facing: Direction }
+data Site { at: Point, facing: Direction }
 
-fn place_in(room: Point, facing: Direction) -> Place {
+fn site_in(room: Point, facing: Direction) -> Site {
   distance = match facing {
     :left | :right => 18
     :down => 10
     :up => 12
   }
 
-  Place { at: room.minus(facing.by(distance)), facing }
+  Site { at: room.minus(facing.by(distance)), facing }
 }
 
-// Uses up two places that face the ways that this change needs, if there are any.
-fn fit_gate(edit places: List<Place>, letter: Letter, change: Change, width: Int) -> Gate? {
-  entry = try places.pop()
+// Uses up two sites that face the ways that this change needs, if there are any.
+fn fit_gate(edit sites: List<Site>, letter: Letter, change: Change, width: Int) -> Gate? {
+  entry = try sites.pop()
   facing = change.redirect(opposite(entry.facing))
-  exit = places.remove(try places.find_where(place => place.facing == facing))
+  exit = sites.remove(try sites.find_where(site => site.facing == facing))
   Gate(letter, change, Mouth { at: entry.at, facing: entry.facing, width }, exit.at)
 }
 
-// The walls between the rooms. One has a gap, which uses up the places on both sides of it.
-fn partitions(edit rng: Rng, edit places: List<Place>) -> List<Block> {
+// The walls between the rooms. One has a gap, which uses up the sites on both sides of it.
+fn partitions(edit rng: Rng, edit sites: List<Site>) -> List<Block> {
   room = pick(edit rng, rooms)
   half = pick(edit rng, [2, 3, 4])
   if rng.chance(0.5) {
-    places.retain(place => place.at.y != room.y or place.at.x is not (38 | 42))
+    sites.retain(site => site.at.y != room.y or site.at.x is not (38 | 42))
     [wall(38, 2, 42, room.y - half), wall(38, room.y + half, 42, 48), wall(2, 24, 78, 26)]
   } else {
-    places.retain(place => place.at.x != room.x or place.at.y is not (24 | 26))
+    sites.retain(site => site.at.x != room.x or site.at.y is not (24 | 26))
     [wall(2, 24, room.x - half, 26), wall(room.x + half, 24, 78, 26), wall(38, 2, 42, 48)]
   }
 }

@@ -52,6 +52,10 @@ pub fn Rect.between(a: Point, b: Point) -> Rect {
   Rect { left: min(a.x, b.x), top: min(a.y, b.y), right: max(a.x, b.x), bottom: max(a.y, b.y) }
 }
 
+pub fn Rect.from_meters(left: Int, top: Int, right: Int, bottom: Int) -> Rect {
+  Rect { left: left * meter, top: top * meter, right: right * meter, bottom: bottom * meter }
+}
+
 pub fn Rect.top_left(self) -> Point { Point { x: @left, y: @top } }
 pub fn Rect.bottom_right(self) -> Point { Point { x: @right, y: @bottom } }
 pub fn Rect.width(self) -> Int { @right - @left }

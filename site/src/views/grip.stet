@@ -1,7 +1,6 @@
 // Where each piece is on the draft's picture, and what a press there takes hold of.
 import ../rules/bay { Bay }
 import ../rules/editing { Corner, Piece, pair_of, pieces_of }
-import ../rules/garage { in_meters }
 import ../rules/gate { Mouth }
 import ../rules/layout { Layout }
 import ../rules/plane { Point, Rect, meter }
@@ -25,7 +24,7 @@ pub fn extent(plan: Layout, piece: Piece) -> Rect {
     :bay => if paint_for(plan) is some(paint) {
       paint.bounds()
     } else {
-      in_meters(plan.bay.x - 3, plan.bay.y - 3, plan.bay.x + 3, plan.bay.y + 3)
+      Rect.from_meters(plan.bay.x - 3, plan.bay.y - 3, plan.bay.x + 3, plan.bay.y + 3)
     }
   }
 }

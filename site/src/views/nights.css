@@ -31,6 +31,4 @@ li button {
 
 li button:hover { background: #2b3152 }
 li button[aria-current="true"] { border-color: #ffd23f }
-.stamps { display: flex; flex-wrap: wrap; gap: 0 10px; color: #ffd23f; font-size: 0.75rem }
-.stamps span { display: flex; align-items: center; gap: 3px }
 footer { display: flex; justify-content: end }

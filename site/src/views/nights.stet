@@ -4,8 +4,7 @@ import widgets/dialog { Dialog }
 import widgets/list_keys
 import ../game
 import ../rules/levels { day_shift, title_of }
-import ../rules/ticket { Stamp }
-import ../words { stamp_name }
+import ./stamps { Stamps }
 
 pub view Nights(on.pick: Int, on.close) {
   live parked = game.progress.summary_from(day_shift.size)
@@ -45,14 +44,6 @@ pub view Nights(on.pick: Int, on.close) {
     }
     <footer><button on.click={on.close()}>"Close"</button></footer>
   </Dialog>
-}
-
-pub view Stamps(stamps: [Stamp]) {
-  <span class="stamps">
-    for stamp in stamps {
-      <span><Icon name={icons.badge_check}/>{stamp_name(stamp)}</span>
-    }
-  </span>
 }
 
 view Entry(number: Int, edit focused: Int?, children: view(), on.pick: Int) {

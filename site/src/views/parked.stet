@@ -3,7 +3,7 @@ import ../draft
 import ../game
 import ../rules/layout { Design }
 import ../rules/logbook { key_of }
-import ./nights { Stamps }
+import ./stamps { Stamps }
 
 pub view ParkedGarages(on.pick: Design) {
   live drafted = key_of(draft.plan)

@@ -1,5 +1,5 @@
 // The parts of a garage that never move: its concrete, its lamps and everyone else's cars.
-import ../rules/garage { Garage, car_length, floor_top, height, in_meters, width }
+import ../rules/garage { Garage, car_length, floor_top, height, width }
 import ../rules/plane { Point, Rect, meter }
 import ./drawing { Box, units, units_per_meter }
 
@@ -37,9 +37,9 @@ fn lamps(garage: Garage) -> List<Point> {
 }
 
 fn is_ceiling(garage: Garage, at: Point) -> Bool {
-  garage.is_open(in_meters(at.x - 3, at.y, at.x + 3, at.y + 8))
-    and not garage.is_open(in_meters(at.x - 2, at.y - 1, at.x - 1, at.y))
-    and not garage.is_open(in_meters(at.x + 1, at.y - 1, at.x + 2, at.y))
+  garage.is_open(Rect.from_meters(at.x - 3, at.y, at.x + 3, at.y + 8))
+    and not garage.is_open(Rect.from_meters(at.x - 2, at.y - 1, at.x - 1, at.y))
+    and not garage.is_open(Rect.from_meters(at.x + 1, at.y - 1, at.x + 2, at.y))
 }
 
 fn is_by_a_mouth(garage: Garage, at: Point) -> Bool {
