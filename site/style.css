@@ -1,8 +1,12 @@
 @import "stet/look";
 
+/* The palette is worked out as the site is built, so it can't read --yellow. */
 @palette { color: #ffd23f; gray: cool }
 
 :root {
+  --yellow: #ffd23f;
+  --dialog-background: #171b30;
+  --hover-background: #2b3152;
   --background: light-dark(#fff, #0c0e1a);
   color-scheme: dark;
 }
@@ -35,6 +39,13 @@ h1 { margin: 0 auto 0 0; font-size: 1.35rem }
 .tools button { min-width: 0; padding-inline: 8px }
 .next { min-height: 48px; padding-inline: 20px; font-weight: 700 }
 
+main dialog { max-width: calc(100vw - 24px); background: var(--dialog-background); font-size: 0.9rem }
+main dialog h3 { color: var(--yellow); font-size: 0.8rem; letter-spacing: 0.08em; text-transform: uppercase }
+
+/* A button in a list of garages. */
+.list-button { width: 100%; min-height: 44px; padding: 6px 10px; border-radius: 8px; background: #232946 }
+.list-button:hover { background: var(--hover-background) }
+
 @media (max-width: 860px) {
   main { grid-template-columns: minmax(0, 1fr); padding: 10px 8px }
   main > header { gap: 6px 0 }
@@ -59,9 +70,14 @@ h1 { margin: 0 auto 0 0; font-size: 1.35rem }
 }
 
 /* A phone on its side has the controls beside the garage, and the ticket below. The garage takes all
-   the height that a header of one row leaves, so the heading shrinks and wraps to keep it to one. */
+   the height that a header of one row leaves, so the heading shrinks and wraps to keep it to one.
+   A touch screen counts as a phone until it's 600 px high. The views' own sheets come after this
+   one, so the desk's rules begin with .play to outweigh them. */
 @media (orientation: landscape) and (max-height: 500px), (orientation: landscape) and (pointer: coarse) and (max-height: 599px) {
   main { grid-template-columns: minmax(0, 1fr); gap: 6px; padding: 4px 8px }
   h1 { flex: 1; font-size: clamp(0.7rem, 5vw - 21px, 1rem); line-height: 1.15 }
   .play { grid-template-columns: minmax(0, calc((100dvh - 56px) * 1.6)) minmax(250px, 1fr) }
+  .play .desk { flex-flow: column nowrap; align-items: stretch }
+  .play .attendant { display: none }
+  .play .remark { flex-basis: auto; font-size: 0.875rem }
 }

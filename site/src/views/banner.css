@@ -28,7 +28,7 @@ strong {
 }
 
 span { display: flex; align-items: center; gap: 0.35em; color: #8d94ad }
-.won { color: #ffd23f; font-weight: 700 }
+.won { color: var(--yellow); font-weight: 700 }
 
 @media (prefers-reduced-motion: no-preference) {
   .banner { animation: light-up 0.45s ease-out }

@@ -4,8 +4,8 @@
 .major { stroke-opacity: 0.5 }
 text { text-anchor: middle; dominant-baseline: central }
 .rulers { fill: #e6e9fa; stroke: #464d6b; stroke-width: 2; paint-order: stroke; font-size: 11px }
-.bay-center { fill: #ffd23f; font-size: 12px; font-weight: 800; letter-spacing: 1px }
-.bay-center :is(circle, path) { fill: none; stroke: #ffd23f; stroke-width: 2.5 }
+.bay-center { fill: var(--yellow); font-size: 12px; font-weight: 800; letter-spacing: 1px }
+.bay-center :is(circle, path) { fill: none; stroke: var(--yellow); stroke-width: 2.5 }
 .bay-center circle { stroke-dasharray: 7 4.5 }
 .blame { fill: #ff5d5226; stroke: #ff5d52; stroke-width: 2px; stroke-dasharray: 6 4; vector-effect: non-scaling-stroke }
 .culprit circle { fill: #ff5d52 }

@@ -1,5 +1,6 @@
 .desk { display: flex; align-items: center; gap: 12px 14px; min-height: 92px }
 .attendant { flex: none; width: 64px; border-radius: 50% }
+.cap-badge { fill: var(--yellow) }
 
 .remark {
   flex: 1;
@@ -18,10 +19,4 @@
   .desk { flex-wrap: wrap }
   .attendant { width: 46px }
   .remark { flex-basis: 70%; min-height: 76px; padding: 6px 12px; font-size: 0.875rem }
-}
-
-@media (orientation: landscape) and (max-height: 500px), (orientation: landscape) and (pointer: coarse) and (max-height: 599px) {
-  .desk { flex-flow: column nowrap; align-items: stretch }
-  .attendant { display: none }
-  .remark { flex-basis: auto; font-size: 0.875rem }
 }

@@ -1,7 +1,7 @@
-.help { width: 42rem; max-width: calc(100vw - 24px); background: #171b30; font-size: 0.9rem }
+.help { width: 42rem }
 h2, p, ul { margin: 0; color: inherit }
 h2 { outline: none }
-h3 { margin: 14px 0 4px; color: #ffd23f; font-size: 0.8rem; letter-spacing: 0.08em; text-transform: uppercase }
+h3 { margin: 14px 0 4px }
 h2 + p, p + p, .changes { margin-top: 8px }
 ul { display: grid; gap: 3px 16px; padding: 0; list-style: none }
 li { display: flex; align-items: center; gap: 7px; margin: 0; color: var(--muted-foreground) }

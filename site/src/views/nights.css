@@ -1,14 +1,5 @@
 /* Only the list scrolls, so that Close is always in reach. */
-.nights {
-  display: flex;
-  flex-direction: column;
-  gap: 10px;
-  width: 34rem;
-  max-width: calc(100vw - 24px);
-  background: #171b30;
-  font-size: 0.9rem;
-}
-
+.nights { display: flex; flex-direction: column; gap: 10px; width: 34rem }
 h2, p, ul, li, footer { margin: 0 }
 h2 { outline: none }
 p { color: var(--muted-foreground) }
@@ -20,15 +11,9 @@ li button {
   align-items: center;
   justify-content: space-between;
   gap: 2px 16px;
-  width: 100%;
-  min-height: 44px;
-  padding: 6px 10px;
   border: 1.5px solid transparent;
-  border-radius: 8px;
-  background: #232946;
   outline-offset: -2px;
 }
 
-li button:hover { background: #2b3152 }
-li button[aria-current="true"] { border-color: #ffd23f }
+li button[aria-current="true"] { border-color: var(--yellow) }
 footer { display: flex; justify-content: end }

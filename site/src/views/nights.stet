@@ -50,7 +50,7 @@ view Entry(number: Int, edit focused: Int?, children: view(), on.pick: Int) {
   <li>
     <button
       id="level-{number}"
-      class="plain"
+      class="plain list-button"
       aria-current={if game.number == some(number) { "true" } else { "false" }}
       on.focus={@focused = number}
       on.click={on.pick(number)}

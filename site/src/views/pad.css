@@ -23,14 +23,17 @@ button {
 }
 
 small { color: inherit; font-size: 0.7rem; font-weight: 400; opacity: 0.75 }
-button.held { background: #ffd23f; box-shadow: none; color: #12152a }
+button.held { background: var(--yellow); box-shadow: none; color: #12152a }
 .brake { grid-area: brake; margin-right: 4px }
 .up { grid-area: up }
 .left { grid-area: left }
 .down { grid-area: down }
 .right { grid-area: right }
 
-@media (max-width: 860px), (max-height: 500px), (pointer: coarse) and (max-height: 599px) {
+/* The keys are large in a narrow window, and on a phone on its side. CSS can't give a query a name,
+   so the second line is a copy of the one in style.css. */
+@media (max-width: 860px),
+  (orientation: landscape) and (max-height: 500px), (orientation: landscape) and (pointer: coarse) and (max-height: 599px) {
   .pad {
     grid-template: "brake . up ." 60px "brake left down right" 60px / 1.5fr 1fr 1fr 1fr;
     gap: 6px;

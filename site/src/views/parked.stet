@@ -16,7 +16,7 @@ pub view ParkedGarages(on.pick: Design) {
         entry = game.logbook.entries[layout]
         design = Design { title: entry.title, layout }
         <li>
-          <button class="plain" on.click={on.pick(design)}>
+          <button class="plain list-button" on.click={on.pick(design)}>
             <span>
               <b>{design.name()}</b> if layout == @drafted { <small>" (your draft)"</small> }
             </span>

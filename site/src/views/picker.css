@@ -16,13 +16,13 @@ button {
   line-height: 1;
 }
 
-button:hover { background: #2b3152 }
-button[aria-current="true"] { border-color: #ffd23f; color: #fff }
+button:hover { background: var(--hover-background) }
+button[aria-current="true"] { border-color: var(--yellow); color: #fff }
 .workshop { grid-auto-flow: column; align-items: center; gap: 6px; width: auto; min-width: 33px; padding-inline: 6px; font-weight: 500 }
 button.parked { color: #7dea7a }
 .pips { display: flex; gap: 3px }
 i { width: 4px; height: 4px; border-radius: 50%; background: #464d6b }
-.lit { background: #ffd23f }
+.lit { background: var(--yellow) }
 
 @media (max-width: 860px) and (orientation: portrait) {
   .picker { order: 1; width: 100% }

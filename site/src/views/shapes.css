@@ -8,15 +8,15 @@ button {
   padding: 4px;
   border: 1.5px solid transparent;
   border-radius: 8px;
-  background: #171b30;
+  background: var(--dialog-background);
   line-height: 1.25;
   text-align: center;
 }
 
-button:hover { background: #2b3152 }
-button[aria-pressed="true"] { border-color: #ffd23f; background: #2b3152 }
+button:hover { background: var(--hover-background) }
+button[aria-pressed="true"] { border-color: var(--yellow); background: var(--hover-background) }
 svg { width: 100%; height: auto }
 svg :global(text) { display: none }
 small { font-size: 0.72rem }
-b { color: #ffd23f }
+b { color: var(--yellow) }
 p { margin: 0; color: var(--muted-foreground); font-size: 0.8rem }

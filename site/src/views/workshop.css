@@ -4,19 +4,16 @@
   flex-direction: column;
   gap: 10px;
   width: 1400px;
-  max-width: calc(100vw - 24px);
   height: 900px;
   max-height: calc(100dvh - 24px);
   padding: 12px 16px 16px;
   overflow: hidden;
-  background: #171b30;
-  font-size: 0.9rem;
 }
 
 h2, p, header, section, label { margin: 0 }
 header { display: flex; align-items: center; gap: 2px }
 h2 { margin-right: auto; outline: none }
-h3 { margin: 0; color: #ffd23f; font-size: 0.8rem; letter-spacing: 0.08em; text-transform: uppercase }
+h3 { margin: 0 }
 .benches { display: grid; margin: 0; flex: 1; grid-template: minmax(0, 1fr) / minmax(0, 1fr) 360px; gap: 16px; min-height: 0 }
 .picture { display: grid; grid-auto-rows: max-content; align-content: start; gap: 6px; width: 100%; max-width: calc((100dvh - 230px) * 1.6); margin-inline: auto }
 .panel { display: grid; align-content: start; gap: 10px; overflow-y: auto; overscroll-behavior: contain; scrollbar-width: thin }
