@@ -1,7 +1,7 @@
 import test_tabs { becomes_true, css, wait }
 import ./helpers/page {
   changes_taken, creep_into_first_bay, drawn_as, gates_taken, hold, open_game, open_new_night,
-  park_in_first_garage, position, remark, take_gates,
+  park_in_first_garage, position, remark, take_gates, tally,
 }
 import ./rules/night_shift
 
@@ -24,6 +24,25 @@ test "parking is remembered, and the next visit starts at the next garage" {
   expect tab.texts(css("h2")) == ["Compacts Only"]
   expect tab.is_visible("1. Visitor Parking, parked with 3 stamps")
   expect tab.count(css(".lit")) == 3
+}
+
+test "the first garage can be parked just as README.md says, by a player who's slow or quick" {
+  set_time_limit(120s)
+  reaction = each(0ms, 400ms)
+  tab = open_game()
+  tab.key_down("right")
+  expect becomes_true(20s, () => gates_taken(tab) == "AB")
+  wait(reaction)
+  tab.key_down("space")
+  expect becomes_true(30s, () => remark(tab).starts_with("You're in."))
+  wait(reaction)
+  tab.key_up("right")
+  expect becomes_true(3s, () => tab.is_visible("Parked"))
+  expect remark(tab) == "That's parked. Welcome to Earth. Two hours maximum."
+  expect tally(tab) == "2, par 2" and tab.texts(css(".banner .won")) == ["No detours", "No scrapes"]
+  tab.key_up("space")
+  tab.press("enter")
+  expect tab.texts(css("h2")) == ["Compacts Only"]
 }
 
 test "restarting partway through a gate puts everything back" {
